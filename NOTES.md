@@ -1,0 +1,17 @@
+# Notes
+
+## Open questions about the spec
+SPEC.md is a brief, so these were decided here. README.md has the processor and the format.
+- **Which processor?** The spec names no registers. The five optional sets, their sizes, their initial states and the privileged bits are all invented here.
+- **Where does an added set go?** The overflow area lies below the header and grows down, as the stack does, so nothing that's in the frame moves. The handler says how far down the stack is free.
+- **Privileged bits are compared with what?** With their value when the task was interrupted. That's in a receipt that the caller keeps, since a handler can rewrite anything in the frame.
+- **Is a frame with stray bytes malformed?** Yes. Padding and unused space have to be zero, so that a lost directory entry is noticed and doesn't silently reset a set.
+
+## Rules that must always hold
+1. If my handler edits nothing, my task gets every register back exactly.
+2. A set is left out of the frame only if it holds its initial state, and a set that's left out comes back in that state.
+3. A malformed frame restores nothing, and no bytes on the stack can crash the code that checks it.
+4. No handler can change my task's privileged bits. A frame that tries restores nothing.
+5. Saving a frame or adding a set never writes outside the space that I gave it, and writes nothing if that's too small.
+6. Editing a register or adding a set changes no other register.
+7. The older header's size and fields stay as they were, whichever sets are in use.
