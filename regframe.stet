@@ -17,6 +17,7 @@ pub type RegisterSet = processor.RegisterSet
 pub type SetSize = processor.SetSize
 pub type Width = processor.Width
 pub type Registers = registers.Registers
+pub type Malformed = format.Malformed
 
 // The bits of the status word that a handler can't change.
 pub const privileged_mask: u64 = processor.privileged_mask
@@ -50,6 +51,15 @@ pub data OutsideStack { top: Int }
 
 OutsideStack is Shown {
   fn text(self) -> Text { "address {@top} is outside the stack" }
+}
+
+// The frame's status differs from the task's in these privileged bits.
+pub data PrivilegedChange { bits: u64 }
+
+PrivilegedChange is Shown {
+  fn text(self) -> Text {
+    "the frame changes privileged bits 0x{@bits.hex(1)} of the status"
+  }
 }
 
 // Writes a frame just below `top`, with only the sets that are in use. An address is an index into
@@ -95,5 +105,37 @@ fn write_header(registers: Registers, plan: Layout, edit header: [u8]) {
     if not plan.has(set) { continue }
     header.store_le64(entry, format.entry_for(plan, set))
     entry += format.entry_size
+  }
+}
+
+// Checks the whole frame, and returns the registers that the task resumes with.
+pub fn restore(receipt: Receipt, stack: [u8]) -> Registers fails Malformed | PrivilegedChange {
+  var restored = Registers.new(receipt.model)
+  restore_into(edit restored, receipt, stack)
+  restored
+}
+
+// Does the same in place. It allocates only for a set that `target` has never held, so it's faster.
+// If the frame is refused, `target` is left as it was.
+pub fn restore_into(edit target: Registers, receipt: Receipt, stack: [u8])
+    fails Malformed | PrivilegedChange {
+  require target.model == receipt.model
+
+  header = receipt.header
+  plan = format.check_frame(receipt.model, stack, header)
+  fields = stack[header..header + header_size]
+  status = fields.load_le64(format.status_offset)
+  changed = (status ^ receipt.status) & privileged_mask
+  if changed != 0 { fail PrivilegedChange { bits: changed } }
+
+  target.pc = fields.load_le64(format.pc_offset)
+  target.status = status
+  for number in 0..processor.general_count {
+    target.general[number] = fields.load_le64(format.general_offset + 8 * number)
+  }
+
+  for set in RegisterSet.all {
+    slot = plan.slot(set)
+    target.load(set, stack[header + slot.start..header + slot.end])
   }
 }

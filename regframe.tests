@@ -63,3 +63,92 @@ test "a stack that's too small, or a top that's outside it, is left alone" {
   expect stack == new_stack(896)
   expect save(task, edit stack, 896).start == 0
 }
+
+test "an unedited frame restores every register" (sets: [RegisterSet], slack: u8) {
+  var stack = new_stack(2048)
+  task = task_using(sets)
+  expect restore(save(task, edit stack, 2048 - Int(slack)), stack) == task
+}
+
+test "an omitted set returns to its initial state, though the handler has used it" {
+  var stack = new_stack(2048), live = task_using(RegisterSet.all)
+  receipt = save(task_using([:float]), edit stack, 2048)
+  restore_into(edit live, receipt, stack)
+  expect live == task_using([:float])
+  expect live.read(:mask, 7) == [0xff; 4] and live.read(:vector, 15) == [0; 32]
+}
+
+test "nested frames restore their own tasks" {
+  var stack = new_stack(4096)
+  outer = save(task_using([:matrix, :mask]), edit stack, 4096)
+  inner = save(task_using([:vector]), edit stack, outer.start)
+  expect restore(inner, stack) == task_using([:vector])
+  expect restore(outer, stack) == task_using([:matrix, :mask])
+}
+
+test "only the status's low byte can be changed" {
+  var stack = new_stack(1024), live = task_using([:mask])
+  receipt = save(task_using([:float]), edit stack, 1024)
+  bit = each(0..64)
+  stack.store_le64(receipt.header + 16, 0x0305 ^ (u64(1) << bit))
+  if bit < 8 {
+    expect restore(receipt, stack).status == 0x0305 ^ (u64(1) << bit)
+  } else {
+    expect restore_into(edit live, receipt, stack) fails PrivilegedChange { .. }
+    expect live == task_using([:mask])
+  }
+}
+
+test "a refusal names the privileged bits that changed" {
+  var stack = new_stack(1024)
+  receipt = save(task_using([]), edit stack, 1024)
+  stack.store_le64(receipt.header + 16, 0x06ff)
+  expect restore(receipt, stack) fails PrivilegedChange { bits: 0x0500 }
+}
+
+// Returns why a frame is refused once some bytes are written at an offset in its header. Its first
+// entry is for the vectors, and its second for the counters.
+fn refusal_after_writing(offset: Int, bytes: [u8]) -> Malformed? {
+  var stack = new_stack(1024), live = task_using([:mask])
+  receipt = save(task_using([:vector, :counter]), edit stack, 1024)
+  stack[receipt.header + offset..][..bytes.size].copy_from(bytes)
+  restore_into(edit live, receipt, stack) catch Malformed(reason) {
+    expect live == task_using([:mask])
+    return reason
+  }
+
+  none
+}
+
+test "a malformed frame restores nothing, and says what's wrong" {
+  expect refusal_after_writing(0, "FRAN") == :bad_magic
+  expect refusal_after_writing(4, [0xff; 4]) == :wrong_overflow_size
+  expect refusal_after_writing(152, [0]) == :unknown_set(0)
+  expect refusal_after_writing(160, [6]) == :unknown_set(1)
+  expect refusal_after_writing(160, [2]) == :repeated_set(1)
+  expect refusal_after_writing(161, [16]) == :misplaced_set(1)
+  expect refusal_after_writing(164, [16, 0]) == :misplaced_set(1)  // This would cover the status.
+  expect refusal_after_writing(152, [0; 8]) == :stray_bytes        // The directory has a hole.
+  expect refusal_after_writing(160, [0; 8]) == :stray_bytes        // The counters are left behind.
+  expect refusal_after_writing(351, [1]) == :stray_bytes
+  expect refusal_after_writing(352, [1]) is none
+}
+
+test "a frame has to be aligned, and all inside the stack" {
+  var stack = new_stack(1024)
+  receipt = save(task_using([:vector]), edit stack, 1024)
+  expect restore(receipt, stack[..1023]) fails :outside_stack
+  expect restore(Receipt { ..receipt, header: 448 }, stack[192..]) fails :outside_stack
+  expect restore(Receipt { ..receipt, header: 632 }, stack[8..]) fails :misaligned
+  expect restore(Receipt { ..receipt, header: 512 }, stack[128..]) == task_using([:vector])
+}
+
+test "a frame from a model with other sets is refused" {
+  var stack = new_stack(2048)
+  receipt = save(task_using([:vector]), edit stack, 2048)
+  expect restore(Receipt { ..receipt, model: Model {} }, stack) fails :unknown_set(0)
+  expect restore(
+    Receipt { ..receipt, model: Model { vector_width: 48 } },
+    stack,
+  ) fails :misplaced_set(0)
+}
