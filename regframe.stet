@@ -4,6 +4,7 @@
 pub module
 
 import ./format
+import ./frame
 import ./layout { Layout }
 import ./processor
 import ./registers
@@ -18,6 +19,10 @@ pub type SetSize = processor.SetSize
 pub type Width = processor.Width
 pub type Registers = registers.Registers
 pub type Malformed = format.Malformed
+pub type Frame = frame.Frame
+pub type CoreRegister = frame.CoreRegister
+pub type GeneralNumber = frame.GeneralNumber
+pub type Omitted = frame.Omitted
 
 // The bits of the status word that a handler can't change.
 pub const privileged_mask: u64 = processor.privileged_mask

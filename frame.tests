@@ -1,0 +1,67 @@
+import ./regframe { Receipt, Registers }
+
+const model = Model { has_float: true, has_counter: true, vector_width: 16, matrix_width: 8 }
+
+// A task that uses its counters and its vectors.
+fn new_task() -> Registers {
+  var task = Registers.new(model)
+  task.pc = 0x1000
+  task.general[15] = 77
+  task.write(:counter, 2, "counter2")
+  task.write(:vector, 1, "vector number 1.")
+  task
+}
+
+// Saves that task on a stack of 1024 bytes, so that its frame starts at 384.
+fn interrupt() -> (List<u8>, Receipt) {
+  var stack = List.filled(1024, u8(0xaa))
+  receipt = regframe.save(new_task(), edit stack, 1024)
+  (stack, receipt)
+}
+
+test "a handler reads registers where they lie, and an omitted set's as initial" {
+  (stack, receipt) = interrupt()
+  frame = Frame.open(model, stack, receipt.header)
+  expect frame.start() == 384 and frame.end() == 1024
+  expect frame.read_core(stack, :pc) == 0x1000 and frame.read_core(stack, :general(15)) == 77
+  expect frame.read(stack, :counter, 2) == "counter2".bytes
+  expect frame.read(stack, :vector, 1) == "vector number 1.".bytes
+  expect frame.address_of(:vector, 1) == 400 and frame.address_of(:mask, 0) is none
+  expect frame.read(stack, :mask, 7) == [0xff, 0xff] and frame.read(stack, :float, 0) == [0; 8]
+}
+
+test "a handler's edits are restored, and nothing else changes" {
+  var (stack, receipt) = interrupt()
+  frame = Frame.open(model, stack, receipt.header)
+  frame.write_core(edit stack, :pc, 0x1004)
+  frame.write_core(edit stack, :status, 0x0f)
+  frame.write_core(edit stack, :general(0), 5)
+  frame.write(edit stack, :counter, 3, "counter3")
+  stack[try frame.address_of(:vector, 1)] = 'V'
+
+  var expected = new_task()
+  expected.pc = 0x1004
+  expected.status = 0x0f
+  expected.general[0] = 5
+  expected.write(:counter, 3, "counter3")
+  expected.write(:vector, 1, "Vector number 1.")
+  expect regframe.restore(receipt, stack) == expected
+}
+
+test "an omitted set can't be written" {
+  var (stack, receipt) = interrupt()
+  frame = Frame.open(model, stack, receipt.header)
+  expect frame.write(edit stack, :mask, 0, [0, 0]) fails Omitted { set: :mask }
+  expect stack == interrupt().0
+}
+
+test "there's no frame at any other address" {
+  (stack, receipt) = interrupt()
+  for header in [Int.min_value(), -64, 641, 704, Int.max_value()] {
+    expect Frame.open(model, stack, header) fails :outside_stack
+  }
+
+  for header in 0..receipt.header {
+    expect Frame.open(model, stack, header) fails :misaligned | :bad_magic
+  }
+}
