@@ -10,7 +10,8 @@ pub type GeneralNumber = Int where 0 <= it < general_count
 pub type CoreRegister = pc | status | general(GeneralNumber)
 
 // Says where a checked frame's registers are. It doesn't hold the stack, so give each method the
-// one that the frame was opened on.
+// one that the frame was opened on. It doesn't learn of a set that's added through another Frame
+// until it's opened again, or adds a set itself.
 pub type Frame { pub readonly header: Size, layout: Layout }
 
 // The set isn't in the frame.
@@ -18,6 +19,13 @@ pub data Omitted { set: RegisterSet }
 
 Omitted is Shown {
   fn text(self) -> Text { "the {@set.name} set isn't in the frame" }
+}
+
+// The stack is short of space by this many bytes.
+pub data NoRoom { missing: Size }
+
+NoRoom is Shown {
+  fn text(self) -> Text { "the stack is {@missing} bytes too small" }
 }
 
 // Checks the frame whose header is at an address. Its privileged bits are left for `restore`.
@@ -84,4 +92,31 @@ pub fn Frame.write(self, edit stack: [u8], set: RegisterSet, number: Size, value
 
   address = @address_of(set, number) else fail Omitted { set }
   stack[address..address + value.size].copy_from(value)
+}
+
+// Adds an omitted set in its initial state, and does nothing if the set is already there. No other
+// register moves. If the header has no room, the frame grows downward, so `floor` says how far down
+// the stack is free. The handler's own data has to lie below that. A failure changes nothing.
+pub fn Frame.add(edit self, edit stack: [u8], set: RegisterSet, floor: Size)
+    fails NoRoom | Malformed {
+  require @model().has(set)
+
+  claim never allocates
+
+  // The directory is read again, or a set that was added through another Frame would be lost.
+  var plan = format.check_frame(@model(), stack, @header)
+  if not plan.has(set) {
+    entry = @header + format.directory_offset + format.entry_size * plan.count
+    plan.place(set)
+    slot = plan.slot(set)
+    start = @header + slot.start
+    if slot.start < 0 and start < floor { fail NoRoom { missing: floor - start } }
+
+    stack[start..@header + slot.end].fill(set.initial_byte)
+    stack[@header + slot.end..@header + slot.padded_end].fill(0)
+    stack.store_le64(entry, format.entry_for(plan, set))
+    stack.store_le32(@header + format.overflow_size_offset, u32(-plan.overflow_start))
+  }
+
+  @layout = plan
 }

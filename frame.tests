@@ -65,3 +65,70 @@ test "there's no frame at any other address" {
     expect Frame.open(model, stack, header) fails :misaligned | :bad_magic
   }
 }
+
+test "a small set is added inside the header, with no room below the frame" {
+  var (stack, receipt) = interrupt()
+  var frame = Frame.open(model, stack, receipt.header)
+  frame.add(edit stack, :mask, floor: frame.start())
+  expect frame.start() == 384 and regframe.restore(receipt, stack) == new_task()
+
+  frame.write(edit stack, :mask, 0, [1, 2])
+  var expected = new_task()
+  expected.write(:mask, 0, [1, 2])
+  expect regframe.restore(receipt, stack) == expected
+}
+
+test "a set that overflows is added below the frame, if the floor allows" {
+  var (stack, receipt) = interrupt()
+  var frame = Frame.open(model, stack, receipt.header)
+  frame.add(edit stack, :float, floor: 384)
+  before = stack
+  expect frame.add(edit stack, :matrix, floor: 321) fails NoRoom { missing: 1 }
+  expect stack == before and not frame.has(:matrix)
+
+  frame.add(edit stack, :matrix, floor: 320)
+  expect frame.start() == 320 and stack[..320] == before[..320]
+  expect frame.address_of(:vector, 1) == 400 and regframe.restore(receipt, stack) == new_task()
+}
+
+test "adding a set that's there keeps its values" {
+  var (stack, receipt) = interrupt()
+  var frame = Frame.open(model, stack, receipt.header)
+  frame.add(edit stack, :vector, floor: 0)
+  expect stack == interrupt().0
+}
+
+test "two handlers that opened the same frame keep each other's sets" {
+  var (stack, receipt) = interrupt()
+  var first = Frame.open(model, stack, receipt.header)
+  var second = Frame.open(model, stack, receipt.header)
+  first.add(edit stack, :mask, floor: 0)
+  first.write(edit stack, :mask, 0, [1, 2])
+  second.add(edit stack, each(:float, :mask), floor: 0)
+  expect second.read(stack, :mask, 0) == [1, 2]
+  expect regframe.restore(receipt, stack).read(:mask, 0) == [1, 2]
+}
+
+test "nothing is added to a frame that was damaged after it was opened" {
+  var (stack, receipt) = interrupt()
+  var frame = Frame.open(model, stack, receipt.header)
+  stack[receipt.header] = 0
+  before = stack
+  expect frame.add(edit stack, :mask, floor: 0) fails :bad_magic
+  expect stack == before
+}
+
+test "max_frame_size has room for sets added in any order" (
+  any_model: Model,
+  sets: [RegisterSet],
+  slack: u8,
+) {
+  var stack = List.filled(regframe.max_frame_size(any_model) + slack, u8(0xaa))
+  receipt = regframe.save(Registers.new(any_model), edit stack, stack.size)
+  var frame = Frame.open(any_model, stack, receipt.header)
+  for set in (sets.list() + RegisterSet.all.list()).filter(set => any_model.has(set)) {
+    frame.add(edit stack, set, floor: slack)
+  }
+
+  expect regframe.restore(receipt, stack) == Registers.new(any_model)
+}

@@ -22,6 +22,7 @@ pub type Malformed = format.Malformed
 pub type Frame = frame.Frame
 pub type CoreRegister = frame.CoreRegister
 pub type GeneralNumber = frame.GeneralNumber
+pub type NoRoom = frame.NoRoom
 pub type Omitted = frame.Omitted
 
 // The bits of the status word that a handler can't change.
@@ -34,7 +35,8 @@ pub const header_size = layout.header_size
 pub data Receipt {
   model: Model,
 
-  // Where the frame starts. The handler's own stack can begin here, or lower if it may add sets.
+  // Where the frame started when it was saved. The handler's own stack can begin here, or lower if
+  // it may add sets.
   start: Size,
 
   // Where the header starts, which is what the handler needs in order to open the frame.
@@ -42,13 +44,6 @@ pub data Receipt {
 
   // The task's status when it was interrupted.
   status: u64,
-}
-
-// The stack is short of space by this many bytes.
-pub data NoRoom { missing: Size }
-
-NoRoom is Shown {
-  fn text(self) -> Text { "the stack is {@missing} bytes too small" }
 }
 
 // The top of the stack isn't inside the memory that was given.
@@ -65,6 +60,14 @@ PrivilegedChange is Shown {
   fn text(self) -> Text {
     "the frame changes privileged bits 0x{@bits.hex(1)} of the status"
   }
+}
+
+// A stack with this many bytes below its top has room for any frame on this model, whichever sets
+// are saved or added.
+pub fn max_frame_size(model: Model) -> Int {
+  var size = header_size + layout.header_alignment - 1
+  for set in RegisterSet.all { size += model.size_of(set).round_up(layout.header_alignment) }
+  size
 }
 
 // Writes a frame just below `top`, with only the sets that are in use. An address is an index into
