@@ -1,0 +1,208 @@
+// Compares the package with a slow, plain version of the format, which shares no code with it.
+import regframe { Frame, Model, RegisterSet, Registers }
+
+data PlainSet { id: Int, width: Int, alignment: Int, initial: u8, bytes: List<u8> }
+
+// The core registers are pc, status and then the general ones. `order` is the sets in the frame.
+data Plain { core: List<u64>, sets: Map<RegisterSet, PlainSet>, order: List<RegisterSet> = [] }
+
+fn Plain.new(model: Model) -> Plain {
+  matrix = model.matrix_width else 0
+  vector = model.vector_width else 0
+  rows: List<(RegisterSet, Int, Int, Int, Int, u8)> = [
+    (:matrix, 1, matrix, matrix, 64, 0),
+    (:vector, 2, 16, vector, 64, 0),
+    (:float, 3, 16, if model.has_float { 8 } else { 0 }, 16, 0),
+    (:counter, 4, 4, if model.has_counter { 8 } else { 0 }, 16, 0),
+    (:mask, 5, 8, vector / 8, 16, 0xff),
+  ]
+
+  var sets = Map<RegisterSet, PlainSet>()
+  for (set, id, count, width, alignment, initial) in rows {
+    if width == 0 { continue }
+    sets[set] = PlainSet {
+      id,
+      width,
+      alignment,
+      initial,
+      bytes: List.filled(count * width, initial),
+    }
+  }
+
+  Plain { core: List.filled(18, u64(0)), sets }
+}
+
+// What a byte of a frame is for.
+type Use = structure | core(Int) | register(RegisterSet, Int)
+
+// Returns the frame's bytes, lowest address first, each with its use.
+fn Plain.frame(self) -> List<(u8, Use)> {
+  zero: (u8, Use) = (0, :structure)
+  var spare = List<(u8, Use)>(), overflow = List<(u8, Use)>(), directory = List<u8>()
+  for name in @order {
+    set = @sets[name]
+    var block = List<(u8, Use)>()
+    for at, byte in set.bytes { block.push((byte, :register(name, at))) }
+    is_small = spare.size + block.size <= 192
+    edit area = if is_small { spare } else { overflow }
+    while (block.size + area.size) % set.alignment != 0 { block.push(zero) }
+    area = block + area
+    directory.push(u8(set.id))
+    directory.extend(u32(set.bytes.size).le_bytes()[..3])
+    directory.put_le32(u32.wrap(if is_small { 384 - area.size } else { -area.size }))
+  }
+
+  var frame = copy overflow
+  for byte in concat(["FRAM", u32(overflow.size).le_bytes()]) { frame.push((byte, :structure)) }
+  for number, value in @core {
+    for at, byte in value.le_bytes() { frame.push((byte, :core(8 * number + at))) }
+  }
+
+  for byte in directory { frame.push((byte, :structure)) }
+  frame.grow_to(overflow.size + 384 - spare.size, zero)
+  frame + spare
+}
+
+const old_byte: u8 = 0xaa
+
+fn Plain.stack(self, size: Int, header: Int) -> List<u8> {
+  frame = @frame().map(pair => pair.0)
+  List.filled(header + 384 - frame.size, old_byte)
+    + frame
+    + List.filled(size - header - 384, old_byte)
+}
+
+fn Plain.matches(self, registers: Registers) -> Bool {
+  var core: List<u64> = [registers.pc, registers.status]
+  core.extend(registers.general)
+  core == @core and @sets.all((name, set) => {
+    var bytes = List<u8>()
+    for number in 0..set.bytes.size / set.width { bytes.extend(registers.read(name, number)) }
+    bytes == set.bytes
+  })
+}
+
+// Sets one byte, and returns the number and the new value of the register that it's in.
+fn PlainSet.poke(edit self, pick: u16, byte: u8) -> (Size, List<u8>) {
+  at = Int(pick) % @bytes.size
+  @bytes[at] = byte
+  (at / @width, copy @bytes[at / @width * @width..][..@width])
+}
+
+type CoreNumber = Int where 0 <= it < 18
+type Step = set_core(CoreNumber, u64) | poke(RegisterSet, u16, u8) | add(RegisterSet)
+
+// Takes the steps in both, as the task would before it's interrupted.
+fn run_task(model: Model, steps: [Step]) -> (Registers, Plain) {
+  var task = Registers.new(model), plain = Plain.new(model)
+  for step in steps {
+    match step {
+      :set_core(number, value) => {
+        plain.core[number] = value
+        match number {
+          0 => task.pc = value
+          1 => task.status = value
+          else => task.general[number - 2] = value
+        }
+      }
+      :poke(name, pick, byte) => if edit plain.sets.get(name) is some(set) {
+        (number, value) = set.poke(pick, byte)
+        task.write(name, number, value)
+      }
+      :add(_) => {}
+    }
+  }
+
+  for name, set in plain.sets {
+    if set.bytes.any(byte => byte != set.initial) { plain.order.push(name) }
+  }
+
+  (task, plain)
+}
+
+// The plain version is too slow for the widest matrices, which test/every_model.stet covers.
+type NarrowModel = Model where (it.matrix_width else 0) <= 32
+
+test "saving, editing and restoring agree with the plain version" (
+  model: NarrowModel,
+  task_steps: List<Step>,
+  handler_steps: List<Step>,
+  slack: u8,
+) {
+  var (task, plain) = run_task(model, task_steps)
+  var stack = List.filled(6400 + Int(slack), old_byte)
+  header = (stack.size - 384) / 64 * 64
+  receipt = regframe.save(task, edit stack, stack.size)
+  expect receipt.header == header and stack == plain.stack(stack.size, header)
+  expect regframe.restore(receipt, stack) == task
+
+  var frame = Frame.open(model, stack, header)
+  for step in handler_steps {
+    match step {
+      :set_core(number, value) => {
+        plain.core[number] = value
+        frame.write_core(
+          edit stack,
+          match number {
+            0 => :pc
+            1 => :status
+            else => :general(number - 2)
+          },
+          value,
+        )
+      }
+      :poke(name, pick, byte) => if plain.order.has(name) {
+        (number, value) = plain.sets[name].poke(pick, byte)
+        frame.write(edit stack, name, number, value)
+      }
+      :add(name) => if plain.sets.has(name) {
+        plain.order.push_unique(name)
+        frame.add(edit stack, name, floor: 0)
+      }
+    }
+  }
+
+  expect stack == plain.stack(stack.size, header)
+  expect frame.end() - frame.start() == plain.frame().size
+  if plain.core[1] / 256 == task.status / 256 {
+    expect plain.matches(regframe.restore(receipt, stack))
+  } else {
+    expect regframe.restore(receipt, stack) fails regframe.PrivilegedChange { .. }
+  }
+}
+
+// The orders give padding in each area, free space in the header, and a full directory.
+test "a flipped bit changes only the register that it's in, or else the frame is refused" {
+  model = Model { has_float: true, has_counter: true, vector_width: 16, matrix_width: 8 }
+  var plain = Plain.new(model)
+  orders: List<List<RegisterSet>> = [
+    [],
+    [:counter, :matrix],
+    [:float, :matrix, :mask, :vector, :counter],
+  ]
+  plain.order = orders[each(0..orders.size)]
+  var stack = plain.stack(1024, 640)
+  uses = plain.frame().map(pair => pair.1)
+  receipt = regframe.Receipt { model, start: 1024 - uses.size, header: 640, status: 0 }
+  bit = u8(1) << each(0..8)
+  for offset, use in uses {
+    stack[receipt.start + offset] ^= bit
+    var expected = copy plain
+    match use {
+      :structure => expect regframe.restore(receipt, stack) fails regframe.Malformed(_)
+      :core(9..=15) => expect regframe.restore(receipt, stack) fails regframe.PrivilegedChange {
+        ..,
+      }
+      :core(at) => {
+        expected.core[at / 8] ^= u64(bit) << (8 * (at % 8))
+        expect expected.matches(regframe.restore(receipt, stack))
+      }
+      :register(name, at) => {
+        expected.sets[name].bytes[at] ^= bit
+        expect expected.matches(regframe.restore(receipt, stack))
+      }
+    }
+
+    stack[receipt.start + offset] ^= bit
+  }
+}
