@@ -91,7 +91,5 @@ pub fn check_frame(model: Model, stack: [u8], header: Int) -> Layout fails Malfo
 
 // If stray bytes were let by, a frame that had lost an entry would silently reset that set.
 fn check_unused(bytes: [u8]) fails Malformed {
-  require bytes.size % 16 == 0
-
   if not runs.is_run_of(bytes, 0) { fail :stray_bytes }
 }

@@ -144,6 +144,10 @@ pub fn restore_into(edit target: Registers, receipt: Receipt, stack: [u8])
 
   for set in RegisterSet.all {
     slot = plan.slot(set)
-    target.load(set, stack[header + slot.start..header + slot.end])
+    if plan.has(set) {
+      target.load(set, stack[header + slot.start..header + slot.end])
+    } else {
+      target.reset(set)
+    }
   }
 }

@@ -71,9 +71,9 @@ fn Registers.fill_bank(edit self, set: RegisterSet) {
 // A set's bytes, which may be empty if it's in its initial state.
 internal fn Registers.bank(self, set: RegisterSet) -> [u8] { @banks[Int(set)] }
 
-// Overwrites a whole set. No bytes stand for its initial state.
+// Overwrites a whole set.
 internal fn Registers.load(edit self, set: RegisterSet, bytes: [u8]) {
-  require bytes.size == 0 or bytes.size == @model.size_of(set)
+  require bytes.size == @model.size_of(set)
 
   edit bank = @banks[Int(set)]
   bank.clear()
