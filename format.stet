@@ -63,6 +63,12 @@ Malformed is Shown {
 // offset in the frame is trusted. The sets are placed again in the directory's order, and the frame
 // has to agree, so they can't overlap each other or the header's fields.
 pub fn check_frame(model: Model, stack: [u8], header: Int) -> Layout fails Malformed {
+  claim if succeeds {
+    result.model == model
+      and 0 <= header + result.overflow_start
+      and header + header_size <= stack.size
+  }
+
   if header < 0 or header > stack.size - header_size { fail :outside_stack }
   if header % header_alignment != 0 { fail :misaligned }
   fields = stack[header..header + header_size]
@@ -70,6 +76,8 @@ pub fn check_frame(model: Model, stack: [u8], header: Int) -> Layout fails Malfo
 
   var plan = Layout.new(model)
   for number in 0..set_count {
+    invariant plan.model == model and 0 <= header + plan.overflow_start
+
     entry = fields.load_le64(directory_offset + entry_size * number)
     if entry == 0 { continue }
     if number != plan.count { fail :stray_bytes }

@@ -13,6 +13,7 @@ pub type CoreRegister = pc | status | general(GeneralNumber)
 // one that the frame was opened on. It doesn't learn of a set that's added through another Frame
 // until it's opened again, or adds a set itself.
 pub type Frame { pub readonly header: Size, layout: Layout }
+  claim 0 <= @header + @layout.overflow_start
 
 // The set isn't in the frame.
 pub data Omitted { set: RegisterSet }
@@ -22,7 +23,7 @@ Omitted is Shown {
 }
 
 // The stack is short of space by this many bytes.
-pub data NoRoom { missing: Size }
+pub data NoRoom { missing: Int }
 
 NoRoom is Shown {
   fn text(self) -> Text { "the stack is {@missing} bytes too small" }

@@ -61,7 +61,12 @@ pub fn Model.count_of(self, set: RegisterSet) -> Width {
 }
 
 // The size in bytes of a whole set.
-pub fn Model.size_of(self, set: RegisterSet) -> SetSize { @count_of(set) * @width_of(set) }
+pub fn Model.size_of(self, set: RegisterSet) -> SetSize {
+  claim (result > 0) == @has(set)
+  claim result % set.alignment == 0
+
+  @count_of(set) * @width_of(set)
+}
 
 const zeros = [u8(0x00); widest_register]
 const ones = [u8(0xff); widest_register]

@@ -77,11 +77,7 @@ pub fn save(registers: Registers, edit stack: [u8], top: Int) -> Receipt
   claim never allocates
 
   if top < 0 or top > stack.size { fail OutsideStack { top } }
-  var plan = Layout.new(registers.model)
-  for set in RegisterSet.all {
-    if registers.is_in_use(set) { plan.place(set) }
-  }
-
+  plan = layout_for(registers)
   header = layout.align_down(top - header_size, layout.header_alignment)
   start = header + plan.overflow_start
   if start < 0 { fail NoRoom { missing: -start } }
@@ -94,6 +90,23 @@ pub fn save(registers: Registers, edit stack: [u8], top: Int) -> Receipt
   }
 
   Receipt { model: registers.model, start, header, status: registers.status }
+}
+
+fn layout_for(registers: Registers) -> Layout {
+  claim result.model == registers.model
+  claim every set: RegisterSet { result.has(set) == registers.is_in_use(set) }
+
+  var plan = Layout.new(registers.model)
+  for position, set in RegisterSet.all {
+    invariant plan.model == registers.model
+    invariant every other: RegisterSet {
+      plan.has(other) == (Int(other) < position and registers.is_in_use(other))
+    }
+
+    if registers.is_in_use(set) { plan.place(set) }
+  }
+
+  plan
 }
 
 fn write_header(registers: Registers, plan: Layout, edit header: [u8]) {
