@@ -29,6 +29,8 @@ pub const entry_size = 8
 // A directory entry has the set's id in one byte, its size in three, and its signed offset in four.
 // Ids start at 1, since an unused entry is zero.
 pub fn entry_for(layout: Layout, set: RegisterSet) -> u64 {
+  claim result & 0xff == Int(set) + 1
+
   id_and_size = u64(Int(set) + 1 + 256 * layout.model.size_of(set))
   id_and_size | (u64(u32.wrap(layout.slot(set).start)) << 32)
 }
@@ -63,41 +65,137 @@ Malformed is Shown {
 // offset in the frame is trusted. The sets are placed again in the directory's order, and the frame
 // has to agree, so they can't overlap each other or the header's fields.
 pub fn check_frame(model: Model, stack: [u8], header: Int) -> Layout fails Malformed {
-  claim if succeeds {
-    result.model == model
-      and 0 <= header + result.overflow_start
-      and header + header_size <= stack.size
+  // It accepts exactly the well-formed frames.
+  claim if succeeds { result.model == model and is_frame(stack, header, result) }
+  claim every whole: Layout {
+    if whole.model == model and is_frame(stack, header, whole) { succeeds and result == whole }
   }
 
   if header < 0 or header > stack.size - header_size { fail :outside_stack }
   if header % header_alignment != 0 { fail :misaligned }
-  fields = stack[header..header + header_size]
-  if fields.load_le32(0) != magic { fail :bad_magic }
+  if stack.load_le32(header) != magic { fail :bad_magic }
 
   var plan = Layout.new(model)
   for number in 0..set_count {
     invariant plan.model == model and 0 <= header + plan.overflow_start
+    invariant plan.count <= number
+    invariant every set: RegisterSet { is_listed(stack, header, plan, set) }
+    invariant every unused in plan.count..number { entry_at(stack, header, unused) == 0 }
+    invariant every whole: Layout {
+      if whole.model == model and is_frame(stack, header, whole) {
+        plan.count == min(number, whole.count) and plan.leads_to(whole)
+      }
+    }
 
-    entry = fields.load_le64(directory_offset + entry_size * number)
+    entry = stack.load_le64(header + directory_offset + entry_size * number)
+    prove every whole: Layout {
+      if is_frame(stack, header, whole) { (entry != 0) == (number < whole.count) }
+    } by {
+      entry_names_its_set(stack, header, whole, number)
+    }
+
     if entry == 0 { continue }
     if number != plan.count { fail :stray_bytes }
-    set = RegisterSet.all.get(Int(entry & 0xff) - 1) else fail :unknown_set(number)
-    if not model.has(set) { fail :unknown_set(number) }
-    if plan.has(set) { fail :repeated_set(number) }
-    plan.place(set)
-    if entry != entry_for(plan, set) { fail :misplaced_set(number) }
-
-    slot = plan.slot(set)
-    if header + slot.start < 0 { fail :outside_stack }
-    check_unused(stack[header + slot.end..header + slot.padded_end])
+    check_entry(edit plan, stack, header, entry)
   }
 
-  if fields.load_le32(overflow_size_offset) != -plan.overflow_start { fail :wrong_overflow_size }
-  check_unused(fields[spare_offset..plan.spare_start])
+  prove every whole: Layout {
+    if whole.model == model and is_frame(stack, header, whole) { plan == whole }
+  } by {
+    layout.arrives(plan, whole)
+  }
+
+  if stack.load_le32(header + overflow_size_offset) != -plan.overflow_start {
+    fail :wrong_overflow_size
+  }
+
+  check_unused(stack, header + spare_offset, header + plan.spare_start)
   plan
 }
 
+// Places the set that the directory's next entry names, and checks that the frame has it there.
+fn check_entry(edit plan: Layout, stack: [u8], header: Int, entry: u64) fails Malformed {
+  proved require 0 <= header + plan.overflow_start, header + header_size <= stack.size
+  proved require plan.count < set_count, entry == entry_at(stack, header, plan.count)
+  proved require every set: RegisterSet { is_listed(stack, header, plan, set) }
+
+  claim if succeeds {
+    plan.model == old plan.model
+      and plan.count == old plan.count + 1
+      and 0 <= header + plan.overflow_start
+      and every set: RegisterSet { is_listed(stack, header, plan, set) }
+  }
+
+  claim every whole: Layout {
+    if is_frame(stack, header, whole)
+        and (old plan).leads_to(whole)
+        and old plan.count < whole.count {
+      succeeds and plan.leads_to(whole)
+    }
+  } by {
+    entry_names_its_set(stack, header, whole, old plan.count)
+  }
+
+  number = plan.count
+  set = RegisterSet.all.get(Int(entry & 0xff) - 1) else fail :unknown_set(number)
+  if not plan.model.has(set) { fail :unknown_set(number) }
+  if plan.has(set) { fail :repeated_set(number) }
+  plan.place(set)
+  if entry != entry_for(plan, set) { fail :misplaced_set(number) }
+
+  slot = plan.slot(set)
+  if header + slot.start < 0 { fail :outside_stack }
+  check_unused(stack, header + slot.end, header + slot.padded_end)
+}
+
 // If stray bytes were let by, a frame that had lost an entry would silently reset that set.
-fn check_unused(bytes: [u8]) fails Malformed {
-  if not runs.is_run_of(bytes, 0) { fail :stray_bytes }
+fn check_unused(stack: [u8], start: Int, end: Int) fails Malformed {
+  require 0 <= start <= end <= stack.size
+
+  claim succeeds == is_zero(stack, start, end)
+
+  if not runs.is_run_of(stack[start..end], 0) { fail :stray_bytes }
+}
+
+// The rest of this file is only for claims.
+
+// Whether the stack holds a well-formed frame with this layout. The registers can hold anything.
+pub spec fn is_frame(stack: [u8], header: Int, plan: Layout) -> Bool {
+  0 <= header + plan.overflow_start
+    and header + header_size <= stack.size
+    and header % header_alignment == 0
+    and stack.load_le32(header) == magic
+    and stack.load_le32(header + overflow_size_offset) == -plan.overflow_start
+    and (every set: RegisterSet { is_listed(stack, header, plan, set) })
+    and (every unused in plan.count..set_count { entry_at(stack, header, unused) == 0 })
+    and is_zero(stack, header + spare_offset, header + plan.spare_start)
+}
+
+// Whether a set, unless it's omitted, has the right entry in the directory and zeros for padding.
+pub spec fn is_listed(stack: [u8], header: Int, plan: Layout, set: RegisterSet) -> Bool {
+  require 0 <= header + plan.overflow_start, header + header_size <= stack.size
+
+  slot = plan.slot(set)
+  not plan.has(set)
+    or (entry_at(stack, header, slot.entry) == entry_for(plan, set)
+      and is_zero(stack, header + slot.end, header + slot.padded_end))
+}
+
+pub spec fn entry_at(stack: [u8], header: Int, number: Int) -> u64 {
+  require 0 <= header, header + header_size <= stack.size, 0 <= number < set_count
+
+  stack.load_le64(header + directory_offset + entry_size * number)
+}
+
+pub spec fn is_zero(stack: [u8], start: Int, end: Int) -> Bool {
+  require 0 <= start, end <= stack.size
+
+  every address in start..end { stack[address] == 0 }
+}
+
+proof fn entry_names_its_set(stack: [u8], header: Int, plan: Layout, number: Int) {
+  claim if is_frame(stack, header, plan) and 0 <= number < plan.count {
+    id = Int(entry_at(stack, header, number) & 0xff)
+    1 <= id <= set_count and plan.is_entry(RegisterSet.all[id - 1], number)
+  }
 }

@@ -17,10 +17,10 @@ test "small sets go in the header, and the rest below it" {
 
 test "a set with a stricter alignment is padded, in either area" {
   expect laid_out(full, [:counter, :matrix]).slot(:matrix)
-    == Slot { start: 256, end: 320, padded_end: 352 }
+    == Slot { start: 256, end: 320, padded_end: 352, entry: 1 }
 
   expect laid_out(full, [:float, :counter, :mask, :vector]).slot(:vector)
-    == Slot { start: -832, end: -64, padded_end: -48 }
+    == Slot { start: -832, end: -64, padded_end: -48, entry: 3 }
 }
 
 test "sets are aligned, apart, and clear of the older fields" (model: Model, sets: [RegisterSet]) {
