@@ -75,5 +75,7 @@ const ones = [u8(0xff); widest_register]
 pub fn Model.initial_value(self, set: RegisterSet) -> [u8] {
   from constants
 
+  claim result.size == @width_of(set) and every byte in result { byte == set.initial_byte }
+
   if set.initial_byte == 0 { zeros[..@width_of(set)] } else { ones[..@width_of(set)] }
 }

@@ -21,6 +21,8 @@ pub type Registers {
 // An empty bank equals one that's been filled with the initial state.
 Registers is Equal {
   fn equals(self, other: Self) -> Bool {
+    claim result == @has_same_values(other)
+
     @model == other.model
       and @pc == other.pc
       and @status == other.status
@@ -32,15 +34,24 @@ Registers is Equal {
 }
 
 // Returns registers that are all in their initial state.
-pub fn Registers.new(model: Model) -> Registers { Registers { model } }
+pub fn Registers.new(model: Model) -> Registers {
+  claim result.model == model and every set: RegisterSet { result.is_initial(set) }
+
+  Registers { model }
+}
 
 // Whether a set holds anything but its initial state.
 pub fn Registers.is_in_use(self, set: RegisterSet) -> Bool {
+  claim result == not @is_initial(set)
+
   not runs.is_run_of(@bank(set), set.initial_byte)
 }
 
 pub fn Registers.read(self, set: RegisterSet, number: Size) -> [u8] {
   require number < @model.count_of(set)
+
+  claim result.size == @model.width_of(set)
+  claim every at, byte in result { byte == @byte(set, number * result.size + at) }
 
   bank = @bank(set)
   if bank.is_empty() { return @model.initial_value(set) }
@@ -50,6 +61,14 @@ pub fn Registers.read(self, set: RegisterSet, number: Size) -> [u8] {
 
 pub fn Registers.write(edit self, set: RegisterSet, number: Size, value: [u8]) {
   require number < @model.count_of(set), value.size == @model.width_of(set)
+
+  claim @read(set, number) == value
+  claim every other: RegisterSet {
+    every at in 0..@model.size_of(other) {
+      (other == set and number * value.size <= at < number * value.size + value.size)
+        or @byte(other, at) == (old self).byte(other, at)
+    }
+  }
 
   start = number * value.size
   @edit_set(set)[start..start + value.size].copy_from(value)
@@ -78,4 +97,25 @@ internal fn Registers.load(edit self, set: RegisterSet, bytes: [u8]) {
   edit bank = @banks[Int(set)]
   bank.clear()
   bank.extend(bytes)
+}
+
+// The rest of this file is only for claims.
+
+// A byte of a set, counting through its registers in order.
+pub spec fn Registers.byte(self, set: RegisterSet, at: Int) -> u8 {
+  @bank(set).get(at) else set.initial_byte
+}
+
+pub spec fn Registers.is_initial(self, set: RegisterSet) -> Bool {
+  every at in 0..@model.size_of(set) { @byte(set, at) == set.initial_byte }
+}
+
+pub spec fn Registers.has_same_values(self, other: Registers) -> Bool {
+  @model == other.model
+    and @pc == other.pc
+    and @status == other.status
+    and @general == other.general
+    and every set: RegisterSet {
+      every at in 0..@model.size_of(set) { @byte(set, at) == other.byte(set, at) }
+    }
 }
