@@ -131,6 +131,10 @@ fn write_header(registers: Registers, plan: Layout, edit header: [u8]) {
 
 // Checks the whole frame, and returns the registers that the task resumes with.
 pub fn restore(receipt: Receipt, stack: [u8]) -> Registers fails Malformed | PrivilegedChange {
+  claim succeeds == is_acceptable(receipt, stack)
+  claim if succeeds { is_restored(result, receipt, stack) }
+  claim if succeeds { result.status >> 8 == receipt.status >> 8 }
+
   var restored = Registers.new(receipt.model)
   restore_into(edit restored, receipt, stack)
   restored
@@ -142,25 +146,68 @@ pub fn restore_into(edit target: Registers, receipt: Receipt, stack: [u8])
     fails Malformed | PrivilegedChange {
   require target.model == receipt.model
 
+  claim succeeds == is_acceptable(receipt, stack)
+  claim if succeeds { is_restored(target, receipt, stack) } else { identical(target, old target) }
+  claim if succeeds { target.status >> 8 == receipt.status >> 8 }
+
   header = receipt.header
   plan = format.check_frame(receipt.model, stack, header)
-  fields = stack[header..header + header_size]
-  status = fields.load_le64(format.status_offset)
-  changed = (status ^ receipt.status) & privileged_mask
+  changed = (stack.load_le64(header + format.status_offset) ^ receipt.status) & privileged_mask
   if changed != 0 { fail PrivilegedChange { bits: changed } }
 
-  target.pc = fields.load_le64(format.pc_offset)
-  target.status = status
-  for number in 0..processor.general_count {
-    target.general[number] = fields.load_le64(format.general_offset + 8 * number)
-  }
+  read_core(edit target, stack, header)
+  read_sets(edit target, stack, header, plan)
+}
 
-  for set in RegisterSet.all {
+fn read_core(edit target: Registers, stack: [u8], header: Int) {
+  proved require 0 <= header, header + header_size <= stack.size
+
+  claim target.model == old target.model and format.holds_core(stack, header, target)
+
+  target.pc = stack.load_le64(header + format.pc_offset)
+  target.status = stack.load_le64(header + format.status_offset)
+  for number in 0..processor.general_count {
+    target.general[number] = stack.load_le64(header + format.general_offset + 8 * number)
+  }
+}
+
+fn read_sets(edit target: Registers, stack: [u8], header: Int, plan: Layout) {
+  proved require 0 <= header + plan.overflow_start, header + header_size <= stack.size
+  proved require target.model == plan.model, format.holds_core(stack, header, target)
+
+  claim format.holds(stack, header, plan, target)
+
+  for position, set in RegisterSet.all {
+    invariant target.model == plan.model and format.holds_core(stack, header, target)
+    invariant every done: RegisterSet {
+      if Int(done) < position { format.holds_set(stack, header, plan, target, done) }
+    }
+
     slot = plan.slot(set)
     if plan.has(set) {
       target.load(set, stack[header + slot.start..header + slot.end])
     } else {
       target.reset(set)
+    }
+  }
+}
+
+// The rest of this file is only for claims.
+
+// Whether the frame is well formed, and has the privileged bits that the task had.
+spec fn is_acceptable(receipt: Receipt, stack: [u8]) -> Bool {
+  any plan: Layout {
+    plan.model == receipt.model
+      and format.is_frame(stack, receipt.header, plan)
+      and stack.load_le64(receipt.header + format.status_offset) >> 8 == receipt.status >> 8
+  }
+}
+
+// Whether these are the registers that the frame holds.
+spec fn is_restored(task: Registers, receipt: Receipt, stack: [u8]) -> Bool {
+  every plan: Layout {
+    if plan.model == receipt.model and format.is_frame(stack, receipt.header, plan) {
+      format.holds(stack, receipt.header, plan, task)
     }
   }
 }

@@ -81,7 +81,11 @@ pub fn Registers.edit_set(edit self, set: RegisterSet) -> edit [u8] {
 }
 
 // Returns a set to its initial state, and keeps its memory for the next use.
-pub fn Registers.reset(edit self, set: RegisterSet) { @banks[Int(set)].clear() }
+pub fn Registers.reset(edit self, set: RegisterSet) {
+  claim @is_initial(set)
+
+  @banks[Int(set)].clear()
+}
 
 fn Registers.fill_bank(edit self, set: RegisterSet) {
   @banks[Int(set)].grow_to(@model.size_of(set), set.initial_byte)
