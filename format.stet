@@ -228,6 +228,12 @@ pub spec fn is_zero(stack: [u8], start: Int, end: Int) -> Bool {
   every address in start..end { stack[address] == 0 }
 }
 
+pub spec fn differs_only_in(before: [u8], after: [u8], start: Int, end: Int) -> Bool {
+  before.size == after.size and every address in 0..after.size {
+    start <= address < end or after[address] == before[address]
+  }
+}
+
 proof fn entry_names_its_set(stack: [u8], header: Int, plan: Layout, number: Int) {
   claim if is_frame(stack, header, plan) and 0 <= number < plan.count {
     id = Int(entry_at(stack, header, number) & 0xff)

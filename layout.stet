@@ -154,6 +154,10 @@ spec fn follows_rule(slot: Slot, size: Int, alignment: Int, spare: Int, overflow
     and (if alignment == 64 { slot.start % 64 == 0 } else { slot.start % 16 == 0 })
 }
 
+pub spec fn Layout.is_unpadded(self) -> Bool {
+  every set: RegisterSet { @slot(set).end == @slot(set).padded_end }
+}
+
 pub spec fn Layout.is_entry(self, set: RegisterSet, entry: Int) -> Bool {
   @has(set) and @slot(set).entry == entry
 }

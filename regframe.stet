@@ -76,31 +76,45 @@ pub fn save(registers: Registers, edit stack: [u8], top: Int) -> Receipt
     fails NoRoom | OutsideStack {
   claim never allocates
 
+  // It writes a frame that's well formed and holds the registers, and it writes nowhere else.
+  spec planned = layout_for(registers)
+
+  claim succeeds == (header_size + (-planned.overflow_start).round_up(64) <= top <= stack.size)
+  claim if fails { stack == old stack }
+  claim if succeeds {
+    result.model == registers.model
+      and result.status == registers.status
+      and result.start == result.header + planned.overflow_start
+      and top - 64 < result.header + header_size <= top
+      and format.is_frame(stack, result.header, planned)
+      and format.holds(stack, result.header, planned, registers)
+      and format.differs_only_in(old stack, stack, result.start, result.header + header_size)
+  }
+
   if top < 0 or top > stack.size { fail OutsideStack { top } }
   plan = layout_for(registers)
   header = layout.align_down(top - header_size, layout.header_alignment)
   start = header + plan.overflow_start
   if start < 0 { fail NoRoom { missing: -start } }
 
-  write_header(registers, plan, edit stack[header..header + header_size])
-  for set in RegisterSet.all {
-    if not plan.has(set) { continue }
-    slot = plan.slot(set)
-    stack[header + slot.start..header + slot.end].copy_from(registers.bank(set))
-  }
-
+  write_directory(edit stack, header, plan)
+  write_core(edit stack, header, registers)
+  write_sets(edit stack, header, plan, registers)
   Receipt { model: registers.model, start, header, status: registers.status }
 }
 
 fn layout_for(registers: Registers) -> Layout {
-  claim result.model == registers.model
-  claim every set: RegisterSet { result.has(set) == registers.is_in_use(set) }
+  claim result.model == registers.model and result.is_unpadded()
+
+  // A set is omitted exactly when it holds its initial state.
+  claim every set: RegisterSet { result.has(set) == not registers.is_initial(set) }
 
   var plan = Layout.new(registers.model)
   for position, set in RegisterSet.all {
-    invariant plan.model == registers.model
+    invariant plan.model == registers.model and plan.is_unpadded()
+    invariant position > 2 or (plan.spare_start % 64 == 0 and plan.overflow_start % 64 == 0)
     invariant every other: RegisterSet {
-      plan.has(other) == (Int(other) < position and registers.is_in_use(other))
+      plan.has(other) == (Int(other) < position and not registers.is_initial(other))
     }
 
     if registers.is_in_use(set) { plan.place(set) }
@@ -109,23 +123,79 @@ fn layout_for(registers: Registers) -> Layout {
   plan
 }
 
-fn write_header(registers: Registers, plan: Layout, edit header: [u8]) {
-  require header.size == header_size
+// Writes all of the frame that isn't a register.
+fn write_directory(edit stack: [u8], header: Int, plan: Layout) {
+  proved require 0 <= header + plan.overflow_start, header + header_size <= stack.size
+  proved require header % 64 == 0, plan.is_unpadded()
 
-  header.store_le32(0, format.magic)
-  header.store_le32(format.overflow_size_offset, u32(-plan.overflow_start))
-  header.store_le64(format.pc_offset, registers.pc)
-  header.store_le64(format.status_offset, registers.status)
-  for number, value in registers.general {
-    header.store_le64(format.general_offset + 8 * number, value)
-  }
+  claim format.is_frame(stack, header, plan)
+  claim format.differs_only_in(old stack, stack, header, header + header_size)
 
-  header[format.directory_offset..].fill(0)
-  var entry = format.directory_offset
-  for set in RegisterSet.all {
+  stack.store_le32(header, format.magic)
+  stack.store_le32(header + format.overflow_size_offset, u32(-plan.overflow_start))
+  stack[header + format.directory_offset..header + header_size].fill(0)
+  for position, set in RegisterSet.all {
+    invariant format.differs_only_in(old stack, stack, header, header + header_size)
+    invariant stack.load_le32(header) == format.magic
+    invariant stack.load_le32(header + format.overflow_size_offset) == -plan.overflow_start
+    invariant format.is_zero(
+      stack,
+      header + format.directory_offset + 8 * plan.count,
+      header + header_size,
+    )
+    invariant every done: RegisterSet {
+      if Int(done) < position { format.is_listed(stack, header, plan, done) }
+    }
+
     if not plan.has(set) { continue }
-    header.store_le64(entry, format.entry_for(plan, set))
-    entry += format.entry_size
+    stack.store_le64(
+      header + format.directory_offset + format.entry_size * plan.slot(set).entry,
+      format.entry_for(plan, set),
+    )
+  }
+}
+
+fn write_core(edit stack: [u8], header: Int, registers: Registers) {
+  proved require 0 <= header, header + header_size <= stack.size
+
+  claim format.holds_core(stack, header, registers)
+  claim format.differs_only_in(
+    old stack,
+    stack,
+    header + format.pc_offset,
+    header + format.directory_offset,
+  )
+
+  stack.store_le64(header + format.pc_offset, registers.pc)
+  stack.store_le64(header + format.status_offset, registers.status)
+  for number, value in registers.general {
+    stack.store_le64(header + format.general_offset + 8 * number, value)
+  }
+}
+
+fn write_sets(edit stack: [u8], header: Int, plan: Layout, registers: Registers) {
+  proved require format.is_frame(stack, header, plan), format.holds_core(stack, header, registers)
+  proved require plan.model == registers.model
+  proved require every set: RegisterSet { plan.has(set) == not registers.is_initial(set) }
+
+  claim format.is_frame(stack, header, plan) and format.holds(stack, header, plan, registers)
+  claim format.differs_only_in(old stack, stack, header + plan.overflow_start, header + header_size)
+
+  for position, set in RegisterSet.all {
+    invariant format.differs_only_in(
+      old stack,
+      stack,
+      header + plan.overflow_start,
+      header + header_size,
+    )
+    invariant format.is_frame(stack, header, plan) and format.holds_core(stack, header, registers)
+    invariant every done: RegisterSet {
+      if Int(done) < position { format.holds_set(stack, header, plan, registers, done) }
+    }
+
+    if not plan.has(set) { continue }
+    slot = plan.slot(set)
+    stack[header + slot.start..header + slot.end].copy_from(registers.bank(set))
   }
 }
 
