@@ -8,6 +8,7 @@ import ./frame
 import ./layout { Layout }
 import ./processor
 import ./registers
+import ./transfer
 
 must not panic
 
@@ -77,7 +78,7 @@ pub fn save(registers: Registers, edit stack: [u8], top: Int) -> Receipt
   claim never allocates
 
   // It writes a frame that's well formed and holds the registers, and it writes nowhere else.
-  spec planned = layout_for(registers)
+  spec planned = transfer.layout_for(registers)
 
   claim succeeds == (header_size + (-planned.overflow_start).round_up(64) <= top <= stack.size)
   claim if fails { stack == old stack }
@@ -92,111 +93,15 @@ pub fn save(registers: Registers, edit stack: [u8], top: Int) -> Receipt
   }
 
   if top < 0 or top > stack.size { fail OutsideStack { top } }
-  plan = layout_for(registers)
+  plan = transfer.layout_for(registers)
   header = layout.align_down(top - header_size, layout.header_alignment)
   start = header + plan.overflow_start
   if start < 0 { fail NoRoom { missing: -start } }
 
-  write_directory(edit stack, header, plan)
-  write_core(edit stack, header, registers)
-  write_sets(edit stack, header, plan, registers)
+  transfer.write_directory(edit stack, header, plan)
+  transfer.write_core(edit stack, header, registers)
+  transfer.write_sets(edit stack, header, plan, registers)
   Receipt { model: registers.model, start, header, status: registers.status }
-}
-
-fn layout_for(registers: Registers) -> Layout {
-  claim result.model == registers.model and result.is_unpadded()
-
-  // A set is omitted exactly when it holds its initial state.
-  claim every set: RegisterSet { result.has(set) == not registers.is_initial(set) }
-
-  var plan = Layout.new(registers.model)
-  for position, set in RegisterSet.all {
-    invariant plan.model == registers.model and plan.is_unpadded()
-    invariant position > 2 or (plan.spare_start % 64 == 0 and plan.overflow_start % 64 == 0)
-    invariant every other: RegisterSet {
-      plan.has(other) == (Int(other) < position and not registers.is_initial(other))
-    }
-
-    if registers.is_in_use(set) { plan.place(set) }
-  }
-
-  plan
-}
-
-// Writes all of the frame that isn't a register.
-fn write_directory(edit stack: [u8], header: Int, plan: Layout) {
-  proved require 0 <= header + plan.overflow_start, header + header_size <= stack.size
-  proved require header % 64 == 0, plan.is_unpadded()
-
-  claim format.is_frame(stack, header, plan)
-  claim format.differs_only_in(old stack, stack, header, header + header_size)
-
-  stack.store_le32(header, format.magic)
-  stack.store_le32(header + format.overflow_size_offset, u32(-plan.overflow_start))
-  stack[header + format.directory_offset..header + header_size].fill(0)
-  for position, set in RegisterSet.all {
-    invariant format.differs_only_in(old stack, stack, header, header + header_size)
-    invariant stack.load_le32(header) == format.magic
-    invariant stack.load_le32(header + format.overflow_size_offset) == -plan.overflow_start
-    invariant format.is_zero(
-      stack,
-      header + format.directory_offset + 8 * plan.count,
-      header + header_size,
-    )
-    invariant every done: RegisterSet {
-      if Int(done) < position { format.is_listed(stack, header, plan, done) }
-    }
-
-    if not plan.has(set) { continue }
-    stack.store_le64(
-      header + format.directory_offset + format.entry_size * plan.slot(set).entry,
-      format.entry_for(plan, set),
-    )
-  }
-}
-
-fn write_core(edit stack: [u8], header: Int, registers: Registers) {
-  proved require 0 <= header, header + header_size <= stack.size
-
-  claim format.holds_core(stack, header, registers)
-  claim format.differs_only_in(
-    old stack,
-    stack,
-    header + format.pc_offset,
-    header + format.directory_offset,
-  )
-
-  stack.store_le64(header + format.pc_offset, registers.pc)
-  stack.store_le64(header + format.status_offset, registers.status)
-  for number, value in registers.general {
-    stack.store_le64(header + format.general_offset + 8 * number, value)
-  }
-}
-
-fn write_sets(edit stack: [u8], header: Int, plan: Layout, registers: Registers) {
-  proved require format.is_frame(stack, header, plan), format.holds_core(stack, header, registers)
-  proved require plan.model == registers.model
-  proved require every set: RegisterSet { plan.has(set) == not registers.is_initial(set) }
-
-  claim format.is_frame(stack, header, plan) and format.holds(stack, header, plan, registers)
-  claim format.differs_only_in(old stack, stack, header + plan.overflow_start, header + header_size)
-
-  for position, set in RegisterSet.all {
-    invariant format.differs_only_in(
-      old stack,
-      stack,
-      header + plan.overflow_start,
-      header + header_size,
-    )
-    invariant format.is_frame(stack, header, plan) and format.holds_core(stack, header, registers)
-    invariant every done: RegisterSet {
-      if Int(done) < position { format.holds_set(stack, header, plan, registers, done) }
-    }
-
-    if not plan.has(set) { continue }
-    slot = plan.slot(set)
-    stack[header + slot.start..header + slot.end].copy_from(registers.bank(set))
-  }
 }
 
 // Checks the whole frame, and returns the registers that the task resumes with.
@@ -225,41 +130,8 @@ pub fn restore_into(edit target: Registers, receipt: Receipt, stack: [u8])
   changed = (stack.load_le64(header + format.status_offset) ^ receipt.status) & privileged_mask
   if changed != 0 { fail PrivilegedChange { bits: changed } }
 
-  read_core(edit target, stack, header)
-  read_sets(edit target, stack, header, plan)
-}
-
-fn read_core(edit target: Registers, stack: [u8], header: Int) {
-  proved require 0 <= header, header + header_size <= stack.size
-
-  claim target.model == old target.model and format.holds_core(stack, header, target)
-
-  target.pc = stack.load_le64(header + format.pc_offset)
-  target.status = stack.load_le64(header + format.status_offset)
-  for number in 0..processor.general_count {
-    target.general[number] = stack.load_le64(header + format.general_offset + 8 * number)
-  }
-}
-
-fn read_sets(edit target: Registers, stack: [u8], header: Int, plan: Layout) {
-  proved require 0 <= header + plan.overflow_start, header + header_size <= stack.size
-  proved require target.model == plan.model, format.holds_core(stack, header, target)
-
-  claim format.holds(stack, header, plan, target)
-
-  for position, set in RegisterSet.all {
-    invariant target.model == plan.model and format.holds_core(stack, header, target)
-    invariant every done: RegisterSet {
-      if Int(done) < position { format.holds_set(stack, header, plan, target, done) }
-    }
-
-    slot = plan.slot(set)
-    if plan.has(set) {
-      target.load(set, stack[header + slot.start..header + slot.end])
-    } else {
-      target.reset(set)
-    }
-  }
+  transfer.read_core(edit target, stack, header)
+  transfer.read_sets(edit target, stack, header, plan)
 }
 
 // The rest of this file is only for claims.
