@@ -99,21 +99,7 @@ pub fn Layout.slot(self, set: RegisterSet) -> Slot { @slots[Int(set)] }
 pub fn Layout.place(edit self, set: RegisterSet) {
   require @model.has(set), not @has(set)
 
-  claim @model == old @model and @has(set) and @count == old @count + 1
-  claim every other: RegisterSet { other == set or @slot(other) == (old self).slot(other) }
-  claim @slot(set).entry == old @count
-  claim follows_rule(
-    @slot(set),
-    @model.size_of(set),
-    set.alignment,
-    old @spare_start,
-    old @overflow_start,
-  )
-  claim if @slot(set).start > 0 {
-    @spare_start == @slot(set).start and @overflow_start == old @overflow_start
-  } else {
-    @overflow_start == @slot(set).start and @spare_start == old @spare_start
-  }
+  claim @adds_to(old self, set)
 
   // Placing the same sets in the same order gives the same layout.
   claim every whole: Layout {
@@ -152,6 +138,25 @@ spec fn follows_rule(slot: Slot, size: Int, alignment: Int, spare: Int, overflow
     and slot.end == slot.start + size
     and slot.end <= slot.padded_end < slot.end + alignment
     and (if alignment == 64 { slot.start % 64 == 0 } else { slot.start % 16 == 0 })
+}
+
+// Whether this is an earlier layout with one more set, and nothing moved.
+pub spec fn Layout.adds_to(self, before: Layout, set: RegisterSet) -> Bool {
+  slot = @slot(set)
+  @model == before.model
+    and not before.has(set)
+    and @is_entry(set, before.count)
+    and @count == before.count + 1
+    and (every other: RegisterSet { other == set or @slot(other) == before.slot(other) })
+    and follows_rule(
+      slot,
+      @model.size_of(set),
+      set.alignment,
+      before.spare_start,
+      before.overflow_start,
+    )
+    and @spare_start == (if slot.start > 0 { slot.start } else { before.spare_start })
+    and @overflow_start == (if slot.start < 0 { slot.start } else { before.overflow_start })
 }
 
 pub spec fn Layout.is_unpadded(self) -> Bool {

@@ -1,6 +1,6 @@
 // Laws that take several calls to state. This file has no "pub module" line, so the package's users
 // can't import it.
-import ./regframe { Registers }
+import ./regframe { Frame, Receipt, RegisterSet, Registers }
 
 // An unedited frame restores every register exactly, whatever the handler left in the live ones.
 pub fn restores_exactly(task: Registers, edit live: Registers, edit stack: [u8], top: Int) -> Bool {
@@ -12,4 +12,49 @@ pub fn restores_exactly(task: Registers, edit live: Registers, edit stack: [u8],
   restored = regframe.restore(receipt, stack) catch _ { return false }
   regframe.restore_into(edit live, receipt, stack) catch _ { return false }
   restored == task and live == task
+}
+
+// Adding a set, whether or not there's room, changes none of the registers that are restored.
+pub fn adding_changes_no_register(
+  receipt: Receipt,
+  edit stack: [u8],
+  set: RegisterSet,
+  floor: Size,
+) -> Bool {
+  require receipt.model.has(set)
+
+  claim result
+
+  before = regframe.restore(receipt, stack) catch _ { return true }
+  var frame = Frame.open(receipt.model, stack, receipt.header) catch _ { return false }
+  prove frame.holds(stack, before)
+  frame.add(edit stack, set, floor) catch _ {}
+  prove frame.holds(stack, before)
+  after = regframe.restore(receipt, stack) catch _ { return false }
+  prove frame.holds(stack, after)
+  after == before
+}
+
+// A handler reads the value that would be restored, and its write changes that register alone.
+pub fn an_edit_is_restored(
+  receipt: Receipt,
+  edit stack: [u8],
+  set: RegisterSet,
+  number: Size,
+  value: [u8],
+) -> Bool {
+  require number < receipt.model.count_of(set), value.size == receipt.model.width_of(set)
+
+  claim result
+
+  var expected = regframe.restore(receipt, stack) catch _ { return true }
+  frame = Frame.open(receipt.model, stack, receipt.header) catch _ { return false }
+  prove frame.holds(stack, expected)
+  if frame.read(stack, set, number) != expected.read(set, number) { return false }
+  frame.write(edit stack, set, number, value) catch _ { return not frame.has(set) }
+  expected.write(set, number, value)
+  prove frame.holds(stack, expected)
+  after = regframe.restore(receipt, stack) catch _ { return false }
+  prove frame.holds(stack, after)
+  after == expected
 }

@@ -21,7 +21,7 @@ pub type Registers {
 // An empty bank equals one that's been filled with the initial state.
 Registers is Equal {
   fn equals(self, other: Self) -> Bool {
-    claim result == @has_same_values(other)
+    claim result == (@has_same_core(other) and @has_same_sets(other))
 
     @model == other.model
       and @pc == other.pc
@@ -63,12 +63,7 @@ pub fn Registers.write(edit self, set: RegisterSet, number: Size, value: [u8]) {
   require number < @model.count_of(set), value.size == @model.width_of(set)
 
   claim @read(set, number) == value
-  claim every other: RegisterSet {
-    every at in 0..@model.size_of(other) {
-      (other == set and number * value.size <= at < number * value.size + value.size)
-        or @byte(other, at) == (old self).byte(other, at)
-    }
-  }
+  claim @is_edit_of(old self, set, number, value)
 
   start = number * value.size
   @edit_set(set)[start..start + value.size].copy_from(value)
@@ -114,12 +109,33 @@ pub spec fn Registers.is_initial(self, set: RegisterSet) -> Bool {
   every at in 0..@model.size_of(set) { @byte(set, at) == set.initial_byte }
 }
 
-pub spec fn Registers.has_same_values(self, other: Registers) -> Bool {
-  @model == other.model
-    and @pc == other.pc
-    and @status == other.status
-    and @general == other.general
-    and every set: RegisterSet {
-      every at in 0..@model.size_of(set) { @byte(set, at) == other.byte(set, at) }
+pub spec fn Registers.has_same_core(self, other: Registers) -> Bool {
+  @pc == other.pc and @status == other.status and @general == other.general
+}
+
+pub spec fn Registers.has_same_sets(self, other: Registers) -> Bool {
+  @model == other.model and every set: RegisterSet {
+    every at in 0..@model.size_of(set) { @byte(set, at) == other.byte(set, at) }
+  }
+}
+
+// Whether one register of a set has been given a value, and nothing else has changed.
+pub spec fn Registers.is_edit_of(
+  self,
+  before: Registers,
+  set: RegisterSet,
+  number: Int,
+  value: [u8],
+) -> Bool {
+  start = number * value.size
+  @model == before.model and @has_same_core(before) and every other: RegisterSet {
+    every at in 0..@model.size_of(other) {
+      @byte(other, at)
+        == if other == set and start <= at < start + value.size {
+          value[at - start]
+        } else {
+          before.byte(other, at)
+        }
     }
+  }
 }
