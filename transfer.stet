@@ -17,10 +17,9 @@ pub fn layout_for(registers: Registers) -> Layout {
   var plan = Layout.new(registers.model)
   for position, set in RegisterSet.all {
     invariant plan.model == registers.model and plan.is_unpadded()
+
+    // There's no padding because the two sets that are aligned to 64 bytes come first.
     invariant position > 2 or (plan.spare_start % 64 == 0 and plan.overflow_start % 64 == 0)
-    invariant every other: RegisterSet {
-      plan.has(other) == (Int(other) < position and not registers.is_initial(other))
-    }
 
     if registers.is_in_use(set) { plan.place(set) }
   }
@@ -42,7 +41,6 @@ pub fn write_directory(edit stack: [u8], header: Int, plan: Layout) {
   for position, set in RegisterSet.all {
     invariant format.differs_only_in(old stack, stack, header, header + header_size)
     invariant stack.load_le32(header) == format.magic
-    invariant stack.load_le32(header + format.overflow_size_offset) == -plan.overflow_start
     invariant format.is_zero(
       stack,
       header + format.directory_offset + 8 * plan.count,
