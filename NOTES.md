@@ -15,3 +15,12 @@ SPEC.md is a brief, so these were decided here. README.md has the processor and 
 5. Saving a frame or adding a set never writes outside the space that I gave it, and writes nothing if that's too small.
 6. Editing a register or adding a set changes no other register.
 7. The older header's size and fields stay as they were, whichever sets are in use.
+
+## Other rules
+- A handler's write to a privileged bit is let into the frame, and is refused only when the frame is restored.
+- If a frame is malformed and changes privileged bits too, it's reported as malformed.
+- Any value of `pc` or of another register is restored. Whether the task can run there is the caller's concern.
+- Adding a set that's already in the frame keeps its values. A set can't be removed.
+- `floor` doesn't matter to a set that fits in the header's spare area.
+- A `Frame` sees a set that was added through another `Frame` only once it's opened again, or `add` is called on it.
+- A receipt can be used more than once, and its `start` isn't updated when a set is added.
