@@ -22,5 +22,6 @@ SPEC.md is a brief, so these were decided here. README.md has the processor and 
 - Any value of `pc` or of another register is restored. Whether the task can run there is the caller's concern.
 - Adding a set that's already in the frame keeps its values. A set can't be removed.
 - `floor` doesn't matter to a set that fits in the header's spare area.
-- A `Frame` sees a set that was added through another `Frame` only once it's opened again, or `add` is called on it.
+- If a set is added through one `Frame`, another's `read` finds it at once. Its `has`, `start`, `address_of` and `write` don't until it's opened again, or `add` is called on it.
+- `read` doesn't report damage that was done after the `Frame` was opened. `add` and `restore` do.
 - A receipt can be used more than once, and its `start` isn't updated when a set is added.

@@ -110,6 +110,19 @@ pub fn check_frame(model: Model, stack: [u8], header: Int) -> Layout fails Malfo
   plan
 }
 
+// Whether the directory has an entry with this number.
+pub fn has_entry(stack: [u8], header: Int, number: Size) -> Bool {
+  require 0 <= header <= stack.size - header_size
+
+  claim every plan: Layout {
+    if is_frame(stack, header, plan) { result == (number < plan.count) }
+  } by {
+    entry_names_its_set(stack, header, plan, number)
+  }
+
+  number < set_count and stack.load_le64(header + directory_offset + entry_size * number) != 0
+}
+
 // Places the set that the directory's next entry names, and checks that the frame has it there.
 fn check_entry(edit plan: Layout, stack: [u8], header: Int, entry: u64) fails Malformed {
   proved require 0 <= header + plan.overflow_start, header + header_size <= stack.size
