@@ -292,3 +292,16 @@ pub proof fn a_set_can_hold_anything(
     }
   }
 }
+
+// A change to the core registers leaves a frame well formed, with the same sets.
+pub proof fn the_core_can_hold_anything(before: [u8], after: [u8], header: Int, plan: Layout) {
+  require differs_only_in(before, after, header + pc_offset, header + directory_offset)
+
+  claim if is_frame(before, header, plan) {
+    is_frame(after, header, plan) and every set: RegisterSet {
+      every at in 0..plan.model.size_of(set) {
+        byte_in(after, header, plan, set, at) == byte_in(before, header, plan, set, at)
+      }
+    }
+  }
+}
