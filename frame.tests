@@ -91,10 +91,20 @@ test "a set that overflows is added below the frame, if the floor allows" {
   expect frame.address_of(:vector, 1) == 400 and regframe.restore(receipt, stack) == new_task()
 }
 
+test "a set that fills the spare area exactly is added, whatever the floor" {
+  var stack = List.filled(384, u8(0xaa))
+  receipt = regframe.save(Registers.new(model), edit stack, 384)
+  var frame = Frame.open(model, stack, receipt.header)
+  frame.add(edit stack, :matrix, floor: 5000)
+  frame.add(edit stack, :float, floor: 5000)
+  expect frame.address_of(:matrix, 0) == 320 and frame.address_of(:float, 0) == 192
+  expect frame.add(edit stack, :mask, floor: 0) fails NoRoom { missing: 16 }
+}
+
 test "adding a set that's there keeps its values" {
   var (stack, receipt) = interrupt()
   var frame = Frame.open(model, stack, receipt.header)
-  frame.add(edit stack, :vector, floor: 0)
+  frame.add(edit stack, :vector, floor: each(0, 5000))
   expect stack == interrupt().0
 }
 

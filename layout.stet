@@ -159,6 +159,10 @@ pub spec fn Layout.adds_to(self, before: Layout, set: RegisterSet) -> Bool {
     and @overflow_start == (if slot.start < 0 { slot.start } else { before.overflow_start })
 }
 
+pub spec fn Layout.fits_in_spare(self, set: RegisterSet) -> Bool {
+  @spare_start - @model.size_of(set) >= spare_offset
+}
+
 pub spec fn Layout.is_unpadded(self) -> Bool {
   every set: RegisterSet { @slot(set).end == @slot(set).padded_end }
 }

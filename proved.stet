@@ -1,6 +1,6 @@
 // Laws that take several calls to state. This file has no "pub module" line, so the package's users
 // can't import it.
-import ./regframe { Frame, Receipt, RegisterSet, Registers }
+import ./regframe { Frame, Model, Receipt, RegisterSet, Registers }
 
 // An unedited frame restores every register exactly, whatever the handler left in the live ones.
 pub fn restores_exactly(task: Registers, edit live: Registers, edit stack: [u8], top: Int) -> Bool {
@@ -33,6 +33,27 @@ pub fn adding_changes_no_register(
   after = regframe.restore(receipt, stack) catch _ { return false }
   prove frame.holds(stack, after)
   after == before
+}
+
+// A handler that has a register's address can go on using it after any set is added.
+pub fn adding_moves_no_register(
+  model: Model,
+  edit stack: [u8],
+  header: Int,
+  added: RegisterSet,
+  floor: Size,
+  set: RegisterSet,
+  number: Size,
+) -> Bool {
+  require model.has(added), number < model.count_of(set)
+
+  claim result
+
+  var frame = Frame.open(model, stack, header) catch _ { return true }
+  address = frame.address_of(set, number) else return true
+  frame.add(edit stack, added, floor) catch _ {}
+  reopened = Frame.open(model, stack, header) catch _ { return false }
+  frame.address_of(set, number) == address and reopened.address_of(set, number) == address
 }
 
 // A handler reads the value that would be restored, and its write changes that register alone.
