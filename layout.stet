@@ -217,3 +217,58 @@ pub proof fn starts_agree(part: Layout, whole: Layout) {
 pub proof fn arrives(part: Layout, whole: Layout) {
   claim if part.leads_to(whole) and part.count == whole.count { part == whole }
 }
+
+// The most room that the first few sets can take, which is their sizes, each rounded up to 64.
+pub spec fn Layout.room_before(self, count: Int) -> Int {
+  @room_for(:matrix, count)
+    + @room_for(:vector, count)
+    + @room_for(:float, count)
+    + @room_for(:counter, count)
+    + @room_for(:mask, count)
+}
+
+spec fn Layout.room_for(self, set: RegisterSet, count: Int) -> Int {
+  if @has(set) and @slot(set).entry < count { (@model.size_of(set) + 63) / 64 * 64 } else { 0 }
+}
+
+// Whatever the sets' order, the overflow area takes no more than that.
+pub proof fn overflow_is_bounded(plan: Layout, count: Int) {
+  require 0 <= count <= plan.count
+  decreases count
+
+  claim -plan.overflow_before(count) <= plan.room_before(count)
+
+  if count == 0 { return }
+  overflow_is_bounded(plan, count - 1)
+  prove every set: RegisterSet {
+    if plan.is_entry(set, count - 1) { -plan.overflow_before(count) <= plan.room_before(count) }
+  } by {
+    prove plan.room_before(count) == plan.room_before(count - 1) + plan.room_for(set, count)
+    prove plan.overflow_before(count) == min(plan.overflow_before(count - 1), plan.slot(set).start)
+    prove plan.room_before(count - 1) % 64 == 0
+    prove plan.room_for(set, count) == (plan.model.size_of(set) + 63) / 64 * 64
+    one_slot_is_bounded(
+      plan.slot(set),
+      plan.model.size_of(set),
+      set.alignment,
+      plan.spare_before(count - 1),
+      plan.overflow_before(count - 1),
+      plan.room_before(count - 1),
+    )
+    prove -plan.slot(set).start <= plan.room_before(count - 1) + plan.room_for(set, count)
+  }
+}
+
+proof fn one_slot_is_bounded(
+  slot: Slot,
+  size: Int,
+  alignment: Int,
+  spare: Int,
+  overflow: Int,
+  room: Int,
+) {
+  require follows_rule(slot, size, alignment, spare, overflow), alignment == 16 or alignment == 64
+  require 0 <= size, 0 <= room, -overflow <= room, room % 64 == 0
+
+  claim -slot.start <= room + (size + 63) / 64 * 64
+}

@@ -1,5 +1,6 @@
 // Laws that take several calls to state. This file has no "pub module" line, so the package's users
 // can't import it.
+import ./format
 import ./regframe { Frame, Model, Receipt, RegisterSet, Registers }
 
 // An unedited frame restores every register exactly, whatever the handler left in the live ones.
@@ -78,4 +79,28 @@ pub fn an_edit_is_restored(
   after = regframe.restore(receipt, stack) catch _ { return false }
   prove frame.holds(stack, after)
   after == expected
+}
+
+// With `max_frame_size` bytes between the floor and the top, any task can be saved and any sets can
+// then be added, in any order. Nothing outside those bytes is written.
+pub fn max_frame_size_is_enough(
+  task: Registers,
+  edit stack: [u8],
+  floor: Size,
+  top: Int,
+  sets: [RegisterSet],
+) {
+  require top <= stack.size, floor + regframe.max_frame_size(task.model) <= top
+
+  claim succeeds
+  claim format.differs_only_in(old stack, stack, floor, top)
+
+  receipt = regframe.save(task, edit stack, top)
+  var frame = Frame.open(task.model, stack, receipt.header)
+  for set in sets {
+    invariant frame.header == receipt.header and frame.model() == task.model and frame.is_on(stack)
+    invariant format.differs_only_in(old stack, stack, floor, top)
+
+    if task.model.has(set) { frame.add(edit stack, set, floor) }
+  }
 }

@@ -66,6 +66,16 @@ PrivilegedChange is Shown {
 // A stack with this many bytes below its top has room for any frame on this model, whichever sets
 // are saved or added.
 pub fn max_frame_size(model: Model) -> Int {
+  // Any frame fits, wherever the top lies between two multiples of 64.
+  claim every plan: Layout {
+    if plan.model == model { 63 + header_size - plan.overflow_start <= result }
+  } by {
+    layout.overflow_is_bounded(plan, plan.count)
+  }
+
+  // It asks for the header and the sets, and less than 64 bytes more for each.
+  claim result <= header_size + 63 + RegisterSet.all.sum(set => model.size_of(set) + 63)
+
   var size = header_size + layout.header_alignment - 1
   for set in RegisterSet.all { size += model.size_of(set).round_up(layout.header_alignment) }
   size

@@ -152,3 +152,9 @@ test "a frame from a model with other sets is refused" {
     stack,
   ) fails :misplaced_set(0)
 }
+
+test max_frame_size {
+  Model {}                                      => 447
+  Model { has_counter: true, vector_width: 16 } => 831
+  Model { has_float: true, has_counter: true, vector_width: 256, matrix_width: 256 } => 70_527
+}
