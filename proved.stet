@@ -1,7 +1,7 @@
 // Laws that take several calls to state. This file has no "pub module" line, so the package's users
 // can't import it.
 import ./format
-import ./regframe { Frame, Model, Receipt, RegisterSet, Registers }
+import ./regframe { CoreRegister, Frame, Model, PrivilegedChange, Receipt, RegisterSet, Registers }
 
 // An unedited frame restores every register exactly, whatever the handler left in the live ones.
 pub fn restores_exactly(task: Registers, edit live: Registers, edit stack: [u8], top: Int) -> Bool {
@@ -79,6 +79,52 @@ pub fn an_edit_is_restored(
   after = regframe.restore(receipt, stack) catch _ { return false }
   prove frame.holds(stack, after)
   after == expected
+}
+
+// The same holds for pc, status and the general registers, except that a write is refused on
+// restoring if it changes any of the status above its low byte.
+pub fn a_core_edit_is_restored(
+  receipt: Receipt,
+  edit stack: [u8],
+  register: CoreRegister,
+  value: u64,
+) -> Bool {
+  claim result
+
+  var expected = regframe.restore(receipt, stack) catch _ { return true }
+  frame = Frame.open(receipt.model, stack, receipt.header) catch _ { return false }
+  prove frame.holds(stack, expected)
+  is_privileged = register is :status and value >> 8 != expected.status >> 8
+  old_value = match register {
+    :pc => replace(edit expected.pc, value)
+    :status => replace(edit expected.status, value)
+    :general(number) => replace(edit expected.general[number], value)
+  }
+
+  if frame.read_core(stack, register) != old_value { return false }
+  frame.write_core(edit stack, register, value)
+  prove frame.holds(stack, expected)
+  after = regframe.restore(receipt, stack) catch refusal {
+    return is_privileged and refusal is PrivilegedChange(_)
+  }
+
+  prove frame.holds(stack, after)
+  after == expected and not is_privileged
+}
+
+// Whatever bytes a handler leaves on the stack, the task resumes with its privileged bits or not at
+// all.
+pub fn privileged_bits_never_change(
+  task: Registers,
+  edit stack: [u8],
+  top: Int,
+  forged: [u8],
+) -> Bool {
+  claim result
+
+  receipt = regframe.save(task, edit stack, top) catch _ { return true }
+  restored = regframe.restore(receipt, forged) catch _ { return true }
+  restored.status >> 8 == task.status >> 8 and regframe.privileged_mask == ~u64(0xff)
 }
 
 // With `max_frame_size` bytes between the floor and the top, any task can be saved and any sets can

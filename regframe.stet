@@ -119,6 +119,7 @@ pub fn restore(receipt: Receipt, stack: [u8]) -> Registers fails Malformed | Pri
   claim succeeds == is_acceptable(receipt, stack)
   claim if succeeds { is_restored(result, receipt, stack) }
   claim if succeeds { result.status >> 8 == receipt.status >> 8 }
+  claim (fails Malformed(_)) == not is_well_formed(receipt, stack)
 
   var restored = Registers.new(receipt.model)
   restore_into(edit restored, receipt, stack)
@@ -134,6 +135,7 @@ pub fn restore_into(edit target: Registers, receipt: Receipt, stack: [u8])
   claim succeeds == is_acceptable(receipt, stack)
   claim if succeeds { is_restored(target, receipt, stack) } else { identical(target, old target) }
   claim if succeeds { target.status >> 8 == receipt.status >> 8 }
+  claim (fails Malformed(_)) == not is_well_formed(receipt, stack)
 
   header = receipt.header
   plan = format.check_frame(receipt.model, stack, header)
@@ -145,6 +147,12 @@ pub fn restore_into(edit target: Registers, receipt: Receipt, stack: [u8])
 }
 
 // The rest of this file is only for claims.
+
+spec fn is_well_formed(receipt: Receipt, stack: [u8]) -> Bool {
+  any plan: Layout {
+    plan.model == receipt.model and format.is_frame(stack, receipt.header, plan)
+  }
+}
 
 // Whether the frame is well formed, and has the privileged bits that the task had.
 spec fn is_acceptable(receipt: Receipt, stack: [u8]) -> Bool {

@@ -106,6 +106,14 @@ test "a refusal names the privileged bits that changed" {
   expect restore(receipt, stack) fails PrivilegedChange { bits: 0x0500 }
 }
 
+test "a frame that's malformed and changes privileged bits is reported as malformed" {
+  var stack = new_stack(1024)
+  receipt = save(task_using([]), edit stack, 1024)
+  stack.store_le64(receipt.header + 16, 0x06ff)
+  stack[receipt.header + 383] = 1
+  expect restore(receipt, stack) fails :stray_bytes
+}
+
 // Returns why a frame is refused once some bytes are written at an offset in its header. Its first
 // entry is for the vectors, and its second for the counters.
 fn refusal_after_writing(offset: Int, bytes: [u8]) -> Malformed? {
