@@ -127,6 +127,26 @@ pub fn privileged_bits_never_change(
   restored.status >> 8 == task.status >> 8 and regframe.privileged_mask == ~u64(0xff)
 }
 
+// `edit_set` lends a set's present values, and writing a register there is the same as `write`.
+pub fn a_lent_set_holds_its_registers(
+  task: Registers,
+  set: RegisterSet,
+  number: Size,
+  value: [u8],
+) -> Bool {
+  require number < task.model.count_of(set), value.size == task.model.width_of(set)
+
+  claim result
+
+  var lent = copy task, written = copy task
+  if lent.edit_set(set).size != task.model.size_of(set) or lent != task { return false }
+  start = number * value.size
+  if lent.edit_set(set)[start..start + value.size] != task.read(set, number) { return false }
+  lent.edit_set(set)[start..start + value.size].copy_from(value)
+  written.write(set, number, value)
+  lent == written
+}
+
 // With `max_frame_size` bytes between the floor and the top, any task can be saved and any sets can
 // then be added, in any order. Nothing outside those bytes is written.
 pub fn max_frame_size_is_enough(

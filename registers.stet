@@ -36,6 +36,7 @@ Registers is Equal {
 // Returns registers that are all in their initial state.
 pub fn Registers.new(model: Model) -> Registers {
   claim result.model == model and every set: RegisterSet { result.is_initial(set) }
+  claim result.pc == 0 and result.status == 0 and every value in result.general { value == 0 }
 
   Registers { model }
 }
@@ -77,7 +78,11 @@ pub fn Registers.edit_set(edit self, set: RegisterSet) -> edit [u8] {
 
 // Returns a set to its initial state, and keeps its memory for the next use.
 pub fn Registers.reset(edit self, set: RegisterSet) {
-  claim @is_initial(set)
+  claim @is_initial(set) and @model == old @model and @has_same_core(old self)
+  claim every other: RegisterSet {
+    other == set
+      or every at in 0..@model.size_of(other) { @byte(other, at) == (old self).byte(other, at) }
+  }
 
   @banks[Int(set)].clear()
 }

@@ -24,6 +24,18 @@ test "a set that's back in its initial state isn't in use, however it got there"
   expect registers == Registers.new(model) and Registers.new(model) == registers
 }
 
+test "resetting or lending a set changes no other register" {
+  var registers = Registers.new(model)
+  registers.pc = 7
+  registers.write(:mask, 3, [1, 2])
+  before = registers
+  expect registers.edit_set(:mask)[4..10] == [0xff, 0xff, 1, 2, 0xff, 0xff]
+  expect registers.edit_set(:matrix).is_empty()
+  registers.edit_set(:float).fill(9)
+  registers.reset(:float)
+  expect registers == before
+}
+
 test "registers differ if their models or any core register do" {
   var other = Registers.new(model)
   match each(0..4) {
