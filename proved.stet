@@ -81,8 +81,34 @@ pub fn an_edit_is_restored(
   after == expected
 }
 
-// The same holds for pc, status and the general registers, except that a write is refused on
-// restoring if it changes any of the status above its low byte.
+// A handler reads what would be restored, though another has since added that set and written to
+// it.
+pub fn a_handler_reads_anothers_edit(
+  receipt: Receipt,
+  edit stack: [u8],
+  set: RegisterSet,
+  floor: Size,
+  number: Size,
+  value: [u8],
+) -> Bool {
+  require number < receipt.model.count_of(set), value.size == receipt.model.width_of(set)
+
+  claim result
+
+  var expected = regframe.restore(receipt, stack) catch _ { return true }
+  var writer = Frame.open(receipt.model, stack, receipt.header) catch _ { return false }
+  reader = Frame.open(receipt.model, stack, receipt.header) catch _ { return false }
+  prove writer.holds(stack, expected) and reader.is_open_on(stack)
+  writer.add(edit stack, set, floor) catch _ { return true }
+  prove writer.holds(stack, expected) and reader.leads_to(writer)
+  writer.write(edit stack, set, number, value) catch _ { return false }
+  expected.write(set, number, value)
+  prove writer.holds(stack, expected)
+  reader.read(stack, set, number) == value
+}
+
+// A handler reads the pc, status or general register that would be restored, and its write changes
+// that register alone. If it changes the status above its low byte, nothing is restored.
 pub fn a_core_edit_is_restored(
   receipt: Receipt,
   edit stack: [u8],

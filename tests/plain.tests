@@ -82,6 +82,14 @@ fn Plain.matches(self, registers: Registers) -> Bool {
   })
 }
 
+fn Plain.is_read_by(self, frame: Frame, stack: [u8]) -> Bool {
+  frame.read_core(stack, :pc) == @core[0] and @sets.all((name, set) => {
+    var bytes = List<u8>()
+    for number in 0..set.bytes.size / set.width { bytes.extend(frame.read(stack, name, number)) }
+    bytes == set.bytes
+  })
+}
+
 // Sets one byte, and returns the number and the new value of the register that it's in.
 fn PlainSet.poke(edit self, pick: u16, byte: u8) -> (Size, List<u8>) {
   at = Int(pick) % @bytes.size
@@ -169,6 +177,72 @@ test "saving, editing and restoring agree with the plain version" (
   } else {
     expect regframe.restore(receipt, stack) fails regframe.PrivilegedChange { .. }
   }
+}
+
+type Handler = first | second
+type Action = add(RegisterSet, Floor) | poke(RegisterSet, u16, u8) | set_pc(u64) | reopen
+type Floor = bottom | exact_fit | one_short | above_the_frame
+
+// Each reads every set, but writes only to those that were there when it last opened the frame or
+// added a set.
+test "two handlers that take turns agree with the plain version" (
+  model: NarrowModel,
+  task_steps: List<Step>,
+  turns: List<(Handler, Action)>,
+) {
+  var (task, plain) = run_task(model, task_steps)
+  var stack = List.filled(regframe.max_frame_size(model), old_byte)
+  receipt = regframe.save(task, edit stack, stack.size)
+  header = receipt.header
+  var frames = List.filled(2, Frame.open(model, stack, header))
+  var known = List.filled(2, plain.order)
+  for (handler, action) in turns {
+    edit frame = frames[Int(handler)]
+    edit known_sets = known[Int(handler)]
+    match action {
+      :add(name, choice) => if plain.sets.has(name) {
+        var grown = copy plain
+        grown.order.push_unique(name)
+        start = header + 384 - grown.frame().size
+        floor = match choice {
+          :bottom => 0
+          :exact_fit => start
+          :one_short => start + 1
+          :above_the_frame => stack.size
+        }
+
+        if floor <= start or grown.frame().size == plain.frame().size {
+          frame.add(edit stack, name, floor)
+          plain = grown
+          known_sets = copy plain.order
+        } else {
+          expect frame.add(edit stack, name, floor) fails regframe.NoRoom(short)
+            and short.missing == floor - start
+        }
+      }
+      :poke(name, pick, byte) => if known_sets.has(name) {
+        (number, value) = plain.sets[name].poke(pick, byte)
+        frame.write(edit stack, name, number, value)
+      } else if plain.sets.get(name) is some(set) {
+        expect frame.write(edit stack, name, 0, set.bytes[..set.width]) fails regframe.Omitted {
+          ..,
+        }
+      }
+      :set_pc(value) => {
+        plain.core[0] = value
+        frame.write_core(edit stack, :pc, value)
+      }
+      :reopen => {
+        frame = Frame.open(model, stack, header)
+        known_sets = copy plain.order
+      }
+    }
+
+    expect stack == plain.stack(stack.size, header)
+    expect frames.all(reader => plain.is_read_by(reader, stack))
+  }
+
+  expect plain.matches(regframe.restore(receipt, stack))
 }
 
 // The orders give padding in each area, free space in the header, and a full directory.
