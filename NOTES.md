@@ -5,7 +5,7 @@ SPEC.md is a brief, so these were decided here. README.md has the processor and 
 - **Which processor?** The spec names no registers. The five optional sets, their sizes, their initial states and the privileged bits are all invented here.
 - **Where does an added set go?** The overflow area lies below the header and grows down, as the stack does, so nothing that's in the frame moves. The handler says how far down the stack is free.
 - **Privileged bits are compared with what?** With their value when the task was interrupted. That's in a receipt that the caller keeps, since a handler can rewrite anything in the frame.
-- **Is a frame with stray bytes malformed?** Yes. Padding and unused space have to be zero, so that a lost directory entry is noticed and doesn't silently reset a set.
+- **Is a frame with stray bytes malformed?** Yes. Padding and unused space have to be zero, so that a lost directory entry is noticed and doesn't silently reset a set. One loss can't be: if the last entry is for masks that are in the spare area and all zero, what's left is exactly the frame of a task with no masks in use, so they come back with all bits set. Noticing that would take a change to the format, such as a count of the entries.
 
 ## Rules that must always hold
 1. If my handler edits nothing, my task gets every register back exactly.

@@ -142,6 +142,28 @@ test "a malformed frame restores nothing, and says what's wrong" {
   expect refusal_after_writing(352, [1]) is none
 }
 
+test "a lost directory entry is noticed" {
+  var stack = new_stack(2048)
+  sets = RegisterSet.all.filter(_ => each(false, true))
+  receipt = save(task_using(sets), edit stack, 2048)
+  for entry in 0..sets.size {
+    var damaged = copy stack
+    damaged.store_le64(receipt.header + 152 + 8 * entry, 0)
+    expect restore(receipt, damaged) fails Malformed(_)
+  }
+}
+
+// The format can't notice this one, as NOTES.md says.
+test "zeroed masks in the spare area, without their entry, are the frame of a task that has none" {
+  var task = task_using([]), with_masks = new_stack(384), without = new_stack(384)
+  _ = save(task, edit without, 384)
+  task.edit_set(:mask).fill(0)
+  _ = save(task, edit with_masks, 384)
+  expect with_masks != without
+  with_masks.store_le64(152, 0)
+  expect with_masks == without
+}
+
 test "a frame has to be aligned, and all inside the stack" {
   var stack = new_stack(1024)
   receipt = save(task_using([:vector]), edit stack, 1024)
@@ -165,4 +187,18 @@ test max_frame_size {
   Model {}                                      => 447
   Model { has_counter: true, vector_width: 16 } => 831
   Model { has_float: true, has_counter: true, vector_width: 256, matrix_width: 256 } => 70_527
+}
+
+test "each refusal says what's wrong" {
+  expect "{NoRoom { missing: 64 }}" == "the stack is 64 bytes too small"
+  expect "{OutsideStack { top: -1 }}" == "address -1 is outside the stack"
+  expect "{Omitted { set: :mask }}" == "the mask set isn't in the frame"
+  expect "{Malformed.outside_stack}" == "the frame isn't all inside the stack"
+  expect "{Malformed.misaligned}" == "the frame's header isn't aligned"
+  expect "{Malformed.bad_magic}" == "there's no frame's header at that address"
+  expect "{Malformed.unknown_set(1)}"
+    == "directory entry 1 names a set that this model doesn't have"
+  expect "{Malformed.repeated_set(2)}" == "directory entry 2 repeats a set"
+  expect "{Malformed.wrong_overflow_size}" == "the overflow area's size doesn't match the directory"
+  expect "{Malformed.stray_bytes}" == "an unused part of the frame isn't zero"
 }
