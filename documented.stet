@@ -82,7 +82,6 @@ pub proof fn frames_match_the_table(stack: [u8], header: Int, plan: Layout) {
   }
 
   unused_entries_are_zero(stack, header, plan.count)
-  prove (stack.load_le32(header) == format.magic) == has_magic(stack, header)
 }
 
 spec fn is_documented_frame(stack: [u8], header: Int, plan: Layout) -> Bool {
@@ -139,11 +138,6 @@ proof fn entries_match_the_table(stack: [u8], header: Int, plan: Layout, set: Re
   prove row.id == Int(set) + 1
   prove format.entry_for(plan, set) == row.id + 0x100 * size + 0x1_0000_0000 * offset
   prove stack.load_le64(at) == stack.load_le32(at) + 0x1_0000_0000 * stack.load_le32(at + 4)
-  prove (stack.load_le32(at) == row.id + 0x100 * size)
-    == (stack[at] == row.id
-      and stack[at + 1] + 0x100 * stack[at + 2] + 0x1_0000 * stack[at + 3] == size)
-  prove (stack.load_le64(at) == format.entry_for(plan, set))
-    == is_entry(stack, at, row.id, size, slot.start)
 }
 
 proof fn unused_entries_are_zero(stack: [u8], header: Int, count: Int) {
@@ -155,6 +149,4 @@ proof fn unused_entries_are_zero(stack: [u8], header: Int, count: Int) {
 
   if count == 5 { return }
   unused_entries_are_zero(stack, header, count + 1)
-  at = header + 152 + 8 * count
-  prove is_zero(stack, at, at + 8) == (format.entry_at(stack, header, count) == 0)
 }

@@ -243,10 +243,7 @@ pub proof fn overflow_is_bounded(plan: Layout, count: Int) {
   prove every set: RegisterSet {
     if plan.is_entry(set, count - 1) { -plan.overflow_before(count) <= plan.room_before(count) }
   } by {
-    prove plan.room_before(count) == plan.room_before(count - 1) + plan.room_for(set, count)
     prove plan.overflow_before(count) == min(plan.overflow_before(count - 1), plan.slot(set).start)
-    prove plan.room_before(count - 1) % 64 == 0
-    prove plan.room_for(set, count) == (plan.model.size_of(set) + 63) / 64 * 64
     one_slot_is_bounded(
       plan.slot(set),
       plan.model.size_of(set),
@@ -255,7 +252,6 @@ pub proof fn overflow_is_bounded(plan: Layout, count: Int) {
       plan.overflow_before(count - 1),
       plan.room_before(count - 1),
     )
-    prove -plan.slot(set).start <= plan.room_before(count - 1) + plan.room_for(set, count)
   }
 }
 

@@ -28,7 +28,6 @@ pub fn adding_changes_no_register(
 
   before = regframe.restore(receipt, stack) catch _ { return true }
   var frame = Frame.open(receipt.model, stack, receipt.header) catch _ { return false }
-  prove frame.holds(stack, before)
   frame.add(edit stack, set, floor) catch _ {}
   prove frame.holds(stack, before)
   after = regframe.restore(receipt, stack) catch _ { return false }
@@ -71,7 +70,9 @@ pub fn an_edit_is_restored(
 
   var expected = regframe.restore(receipt, stack) catch _ { return true }
   frame = Frame.open(receipt.model, stack, receipt.header) catch _ { return false }
-  prove frame.holds(stack, expected)
+
+  // The claims on `read` and `write` are about the latest Frame, which here is this one.
+  prove frame.leads_to(frame) and frame.holds(stack, expected)
   if frame.read(stack, set, number) != expected.read(set, number) { return false }
   frame.write(edit stack, set, number, value) catch _ { return not frame.has(set) }
   expected.write(set, number, value)
@@ -191,7 +192,6 @@ pub fn max_frame_size_is_enough(
   var frame = Frame.open(task.model, stack, receipt.header)
   for set in sets {
     invariant frame.header == receipt.header and frame.model() == task.model and frame.is_on(stack)
-    invariant format.differs_only_in(old stack, stack, floor, top)
 
     if task.model.has(set) { frame.add(edit stack, set, floor) }
   }
