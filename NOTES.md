@@ -15,13 +15,17 @@ SPEC.md is a brief, so these were decided here. README.md has the processor and 
 5. Saving a frame or adding a set never writes outside the space that I gave it, and writes nothing if that's too small.
 6. Editing a register or adding a set changes no other register.
 7. The older header's size and fields stay as they were, whichever sets are in use.
+8. My handler reads the values that would be restored, whichever `Frame` wrote them.
+9. A set is added whenever there's room for it, and no other set moves.
+10. A stack with `max_frame_size` bytes has room for any sets, saved or added in any order.
 
 ## Other rules
 - A handler's write to a privileged bit is let into the frame, and is refused only when the frame is restored.
 - If a frame is malformed and changes privileged bits too, it's reported as malformed.
 - Any value of `pc` or of another register is restored. Whether the task can run there is the caller's concern.
+- `NoRoom` says how far the frame's start would lie below the stack's bottom, or below `floor`.
 - Adding a set that's already in the frame keeps its values. A set can't be removed.
 - `floor` doesn't matter to a set that fits in the header's spare area.
-- If a set is added through one `Frame`, another's `read` finds it at once. Its `has`, `start`, `address_of` and `write` don't until it's opened again, or `add` is called on it.
+- If a set is added through one `Frame`, another's `read` finds it at once. Its `has`, `start`, `address_of` and `write` don't until it's opened again, or an `add` on it succeeds.
 - `read` doesn't report damage that was done after the `Frame` was opened. `add` and `restore` do.
 - A receipt can be used more than once, and its `start` isn't updated when a set is added.

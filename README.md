@@ -70,13 +70,33 @@ So a handler that knows only the older header still works, and a task that uses 
 ## What's proved
 - An unedited frame restores every register exactly.
 - A set is omitted exactly when it holds its initial state, and an omitted set is restored to that state.
-- Restoring succeeds exactly when the frame is well formed and has the receipt's privileged bits. It then gives the registers that the frame holds. Otherwise it changes nothing.
+- Restoring succeeds exactly when the frame is well formed and has the receipt's privileged bits. It then gives the registers that the frame holds. Otherwise it changes nothing, and fails with `Malformed` exactly when the frame isn't well formed.
+- Whatever bytes a handler leaves on the stack, the task resumes with its own privileged bits or not at all.
 - Sets are aligned, and overlap neither each other nor the older header's fields.
-- `save` succeeds exactly when `top` is in the stack and the frame fits below it. It and `add` write only inside the frame, `add` doesn't grow it below `floor`, and neither writes anything if it fails.
-- A handler reads the values that would be restored. A write changes that register alone, and adding a set changes none.
-- No bytes on the stack can cause a panic. `save`, `Frame.open` and `add` never allocate.
+- Whichever sets are saved or added, the header keeps the older one's size and fields. A task that uses no set gets exactly the older header. If an older handler writes straight to the core registers' bytes and leaves the privileged bits alone, what it wrote is restored, and so is every set.
+- `save` succeeds exactly when `top` is in the stack and the frame fits below it.
+- `add` succeeds exactly when the frame is well formed, and the set is already there, fits in the spare area, or fits at or above `floor`. No set moves, and no other is added.
+- `save` and `add` write only inside the frame, `add` doesn't grow it below `floor`, and neither writes anything if it fails.
+- With `max_frame_size` bytes between `floor` and `top`, any task can be saved, and any sets can then be added in any order.
+- A handler reads the values that would be restored, even in a set that was added through another `Frame`. A write to a set, `pc`, `status` or a general register changes that register alone, and is restored unless it changes a privileged bit. Adding a set changes no register.
+- In `Registers`, `write` changes one register, `reset` changes one set, and writing a register through `edit_set` is the same as `write`.
+- The sets' sizes, their places and what counts as well formed match the two tables above. documented.stet and older_header.stet state those in numbers of their own.
+- No bytes on the stack can cause a panic. `save`, `Frame.open`, `read` and `add` never allocate.
 
-The proofs share the header's offsets, a directory entry's encoding and the sets' sizes with the code. That those match the tables above is only tested, by hand-worked frames, by a separate plain version of the format, and by flipping each bit of three frames. It's also only tested which reason a refusal gives, and that `max_frame_size` is enough. A script runs every model with every choice of sets.
+### Where the proofs stop
+- What a `Frame` reads and writes is proved while its frame is still well formed, and has only had registers edited and sets added. If the frame is damaged or another is saved over it, open it again. Only `Frame.open`, `add` and restoring report damage.
+- `has`, `start`, `address_of` and `write` go by the sets that were there when that `Frame` was opened, or when its `add` last succeeded. So `write` fails with `Omitted` for a set that another `Frame` has added since. Call `add` first, which keeps the set's values.
+- The caller has to keep the receipt from the handler, give a `floor` above its own data, and start `stack` at a multiple of 64. Nothing checks those.
+- Damage that leaves a well-formed frame can't be told from an edit. NOTES.md has the one case in which that's a lost directory entry.
+
+### Checked at run time
+A call panics if it names a register that the model lacks, adds a set that it lacks, or gives a value of the wrong width. So does a `Frame`'s read or write on a stack that ends before the frame does, and `restore_into` with registers of another model.
+
+### Only tested
+- Which kind of `Malformed` a refusal gives, the bits in a `PrivilegedChange`, which failure `save` gives and the number in it, and the words of each message.
+- That a lost directory entry is otherwise noticed.
+
+The tests also compare the package with hand-worked frames, and with a separate plain version of the format, under one handler and under two that take turns. They flip each bit of three frames, and a script runs every model with every choice of sets.
 
 ## Speed
 These are from bench/main.stet, for the largest model on one x86-64 server. A plain copy of all its sets took 1,400 ns there.
