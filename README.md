@@ -81,7 +81,7 @@ So a handler that knows only the older header still works, and a task that uses 
 - A handler reads the values that would be restored, even in a set that was added through another `Frame`. A write to a set, `pc`, `status` or a general register changes that register alone, and is restored unless it changes a privileged bit. Adding a set changes no register.
 - In `Registers`, `write` changes one register, `reset` changes one set, and writing a register through `edit_set` is the same as `write`.
 - The sets' sizes, their places and what counts as well formed match the two tables above. documented.stet and older_header.stet state those in numbers of their own.
-- No bytes on the stack can cause a panic. `save`, `Frame.open`, `read` and `add` never allocate.
+- No bytes on the stack can cause a panic. `save`, `Frame.open`, `read` and `add` never allocate, in a native build.
 
 ### Where the proofs stop
 - What a `Frame` reads and writes is proved while its frame is still well formed, and has only had registers edited and sets added. If the frame is damaged or another is saved over it, open it again. Only `Frame.open`, `add` and restoring report damage.

@@ -79,6 +79,9 @@ pub fn an_edit_is_restored(
   prove frame.holds(stack, expected)
   after = regframe.restore(receipt, stack) catch _ { return false }
   prove frame.holds(stack, after)
+
+  // Both are what the frame holds. Saying so keeps the proof quick.
+  prove after.has_same_core(expected) and after.has_same_sets(expected)
   after == expected
 }
 
