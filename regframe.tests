@@ -164,6 +164,31 @@ test "zeroed masks in the spare area, without their entry, are the frame of a ta
   expect with_masks == without
 }
 
+test "a frame that has lost the entry for masks that are all zero is refused" {
+  var task = task_using([]), stack = new_stack(384)
+  task.edit_set(:mask).fill(0)
+  receipt = save(task, edit stack, 384)
+  stack.store_le64(152, 0)
+  expect restore(receipt, stack) fails Malformed(_)
+}
+
+// On this model both sets have 32 bytes, and their ids are 4 and 5.
+test "a frame in which one flipped bit has turned the counters into masks is refused" {
+  var stack = new_stack(384)
+  receipt = save(task_using([:counter]), edit stack, 384)
+  stack[152] ^= 1
+  expect restore(receipt, stack) fails Malformed(_)
+}
+
+test "a frame that's been given the older header's zeros in place of its sets is refused" {
+  var stack = new_stack(2048), live = task_using([:mask])
+  receipt = save(task_using([:vector, :float]), edit stack, 2048)
+  stack[receipt.header..][4..8].fill(0)
+  stack[receipt.header..][152..384].fill(0)
+  expect restore_into(edit live, receipt, stack) fails Malformed(_)
+  expect live == task_using([:mask])
+}
+
 test "a frame has to be aligned, and all inside the stack" {
   var stack = new_stack(1024)
   receipt = save(task_using([:vector]), edit stack, 1024)
