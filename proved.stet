@@ -157,6 +157,27 @@ pub fn privileged_bits_never_change(
   restored.status >> 8 == task.status >> 8 and regframe.privileged_mask == ~u64(0xff)
 }
 
+// Whatever bytes a handler leaves on the stack, each set that the task was using is restored from
+// where it was saved, or nothing is restored.
+pub fn a_saved_set_is_never_lost(
+  task: Registers,
+  edit stack: [u8],
+  top: Int,
+  forged: [u8],
+  set: RegisterSet,
+  number: Size,
+) -> Bool {
+  require number < task.model.count_of(set)
+
+  claim result
+
+  receipt = regframe.save(task, edit stack, top) catch _ { return true }
+  frame = Frame.open(task.model, stack, receipt.header) catch _ { return false }
+  address = frame.address_of(set, number) else return not task.is_in_use(set)
+  restored = regframe.restore(receipt, forged) catch _ { return true }
+  restored.read(set, number) == forged[address..address + task.model.width_of(set)]
+}
+
 // `edit_set` lends a set's present values, and writing a register there is the same as `write`.
 pub fn a_lent_set_holds_its_registers(
   task: Registers,
