@@ -5,7 +5,9 @@ SPEC.md is a brief, so these were decided here. README.md has the processor and 
 - **Which processor?** The spec names no registers. The five optional sets, their sizes, their initial states and the privileged bits are all invented here.
 - **Where does an added set go?** The overflow area lies below the header and grows down, as the stack does, so nothing that's in the frame moves. The handler says how far down the stack is free.
 - **Privileged bits are compared with what?** With their value when the task was interrupted. That's in a receipt that the caller keeps, since a handler can rewrite anything in the frame.
-- **Is a frame with stray bytes malformed?** Yes. Padding and unused space have to be zero, so that a lost directory entry is noticed and doesn't silently reset a set. One loss can't be: if the last entry is for masks that are in the spare area and all zero, what's left is exactly the frame of a task with no masks in use, so they come back with all bits set. Noticing that would take a change to the format, such as a count of the entries.
+- **Is a frame with stray bytes malformed?** Yes. Padding and unused space have to be zero, so that a lost directory entry is noticed and doesn't silently reset a set.
+- **May a handler drop a set that was saved?** No. The frame is refused, even if it's otherwise well formed, since damage looks just the same. To reset a set, a handler writes its initial values. The alternative is to take a dropped set as a request to reset it.
+- **Should damage to an added set's entry always be noticed?** It isn't, if it leaves a well-formed frame, since the receipt knows only the sets that were saved. If the last entry is lost, and was for all-zero masks in the spare area, they come back with all bits set. And where two sets have the same size, one flipped bit can turn the added one into the other. Noticing those would take a change to the format, such as a byte that says again which sets are there.
 
 ## Rules that must always hold
 1. If my handler edits nothing, my task gets every register back exactly.
@@ -18,6 +20,7 @@ SPEC.md is a brief, so these were decided here. README.md has the processor and 
 8. My handler reads the values that would be restored, whichever `Frame` wrote them.
 9. A set is added whenever there's room for it, and no other set moves.
 10. A stack with `max_frame_size` bytes has room for any sets, saved or added in any order.
+11. A set that my task was using comes back from where it was saved, or nothing is restored.
 
 ## Other rules
 - A handler's write to a privileged bit is let into the frame, and is refused only when the frame is restored.
@@ -28,4 +31,5 @@ SPEC.md is a brief, so these were decided here. README.md has the processor and 
 - `floor` doesn't matter to a set that fits in the header's spare area.
 - If a set is added through one `Frame`, another's `read` finds it at once. Its `has`, `start`, `address_of` and `write` don't until it's opened again, or an `add` on it succeeds.
 - `read` doesn't report damage that was done after the `Frame` was opened. `add` and `restore` do.
+- `Frame.open` and `add` have no receipt, so only restoring reports `lost_set`.
 - A receipt can be used more than once, and its `start` isn't updated when a set is added.

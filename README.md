@@ -65,13 +65,16 @@ The header is aligned to 64 bytes, and offsets count from its start. Numbers are
 | 152 | 40 | A directory of up to five sets. An entry is an id (1 byte), a size (3) and a signed offset (4) | zeros |
 | 192 | 192 | The spare area, for small sets | zeros |
 
-So a handler that knows only the older header still works, and a task that uses no set gets exactly that header. Sets are placed in the directory's order, each at the highest aligned place below those already in its area. Both areas grow down, so adding a set moves nothing. A frame is well formed only if it follows that rule, names no set twice or that the model lacks, and has zeros wherever it's unused. There's no checksum, since handlers may edit the registers.
+So a handler that knows only the older header still works, if it leaves alone what used to be zeros, and a task that uses no set gets exactly that header. Sets are placed in the directory's order, each at the highest aligned place below those already in its area. Both areas grow down, so adding a set moves nothing. A frame is well formed only if it follows that rule, names no set twice or that the model lacks, and has zeros wherever it's unused. There's no checksum, since handlers may edit the registers.
+
+A frame that has lost a set can still be well formed. So the receipt says where each set was saved, and restoring fails with `Malformed.lost_set` if one is no longer there.
 
 ## What's proved
 - An unedited frame restores every register exactly.
 - A set is omitted exactly when it holds its initial state, and an omitted set is restored to that state.
-- Restoring succeeds exactly when the frame is well formed and has the receipt's privileged bits. It then gives the registers that the frame holds. Otherwise it changes nothing, and fails with `Malformed` exactly when the frame isn't well formed.
+- Restoring succeeds exactly when the frame is well formed, still has the sets that were saved, and has the receipt's privileged bits. It then gives the registers that the frame holds. Otherwise it changes nothing, and fails with `Malformed` exactly when one of the first two is at fault.
 - Whatever bytes a handler leaves on the stack, the task resumes with its own privileged bits or not at all.
+- Whatever bytes a handler leaves on the stack, each set that the task was using is restored from where it was saved, or nothing is restored.
 - Sets are aligned, and overlap neither each other nor the older header's fields.
 - Whichever sets are saved or added, the header keeps the older one's size and fields. A task that uses no set gets exactly the older header. If an older handler writes straight to the core registers' bytes and leaves the privileged bits alone, what it wrote is restored, and so is every set.
 - `save` succeeds exactly when `top` is in the stack and the frame fits below it.
@@ -87,14 +90,13 @@ So a handler that knows only the older header still works, and a task that uses 
 - What a `Frame` reads and writes is proved while its frame is still well formed, and has only had registers edited and sets added. If the frame is damaged or another is saved over it, open it again. Only `Frame.open`, `add` and restoring report damage.
 - `has`, `start`, `address_of` and `write` go by the sets that were there when that `Frame` was opened, or when its `add` last succeeded. So `write` fails with `Omitted` for a set that another `Frame` has added since. Call `add` first, which keeps the set's values.
 - The caller has to keep the receipt from the handler, give a `floor` above its own data, and start `stack` at a multiple of 64. Nothing checks those.
-- Damage that leaves a well-formed frame can't be told from an edit. NOTES.md has the one case in which that's a lost directory entry.
+- Damage to a register's bytes can't be told from an edit. Nor can damage to the entry of a set that a handler added, if it leaves a well-formed frame, since the receipt doesn't know of that set. NOTES.md has examples.
 
 ### Checked at run time
 A call panics if it names a register that the model lacks, adds a set that it lacks, or gives a value of the wrong width. So does a `Frame`'s read or write on a stack that ends before the frame does, and `restore_into` with registers of another model.
 
 ### Only tested
 - Which kind of `Malformed` a refusal gives, the bits in a `PrivilegedChange`, which failure `save` gives and the number in it, and the words of each message.
-- That a lost directory entry is otherwise noticed.
 
 The tests also compare the package with hand-worked frames, and with a separate plain version of the format, under one handler and under two that take turns. They flip each bit of three frames, and a script runs every model with every choice of sets.
 

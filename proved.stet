@@ -73,6 +73,7 @@ pub fn an_edit_is_restored(
 
   // The claims on `read` and `write` are about the latest Frame, which here is this one.
   prove frame.leads_to(frame) and frame.holds(stack, expected)
+  prove frame.keeps(receipt.offsets)
   if frame.read(stack, set, number) != expected.read(set, number) { return false }
   frame.write(edit stack, set, number, value) catch _ { return not frame.has(set) }
   expected.write(set, number, value)
@@ -175,6 +176,12 @@ pub fn a_saved_set_is_never_lost(
   frame = Frame.open(task.model, stack, receipt.header) catch _ { return false }
   address = frame.address_of(set, number) else return not task.is_in_use(set)
   restored = regframe.restore(receipt, forged) catch _ { return true }
+  plan = format.check_frame(task.model, forged, receipt.header) catch _ { return false }
+  prove format.holds(forged, receipt.header, plan, restored) and plan.keeps(receipt.offsets)
+  prove plan.has(set) and plan.slot(set).start == receipt.offsets[Int(set)]
+  proof format.a_register_lies_in_its_set(
+    forged, receipt.header, plan, restored, set, number, address,
+  )
   restored.read(set, number) == forged[address..address + task.model.width_of(set)]
 }
 

@@ -19,6 +19,7 @@ pub type RegisterSet = processor.RegisterSet
 pub type SetSize = processor.SetSize
 pub type Width = processor.Width
 pub type Registers = registers.Registers
+pub type Offsets = layout.Offsets
 pub type Malformed = format.Malformed
 pub type Frame = frame.Frame
 pub type CoreRegister = frame.CoreRegister
@@ -45,6 +46,10 @@ pub data Receipt {
 
   // The task's status when it was interrupted.
   status: u64,
+
+  // Where each set was saved, counting from the header. They're in the order of `RegisterSet.all`,
+  // with 0 for one that was omitted.
+  offsets: Offsets,
 }
 
 // The top of the stack isn't inside the memory that was given.
@@ -95,6 +100,7 @@ pub fn save(registers: Registers, edit stack: [u8], top: Int) -> Receipt
   claim if succeeds {
     result.model == registers.model
       and result.status == registers.status
+      and (every set: RegisterSet { result.offsets[Int(set)] == planned.slot(set).start })
       and result.start == result.header + planned.overflow_start
       and top - 64 < result.header + header_size <= top
       and format.is_frame(stack, result.header, planned)
@@ -111,7 +117,13 @@ pub fn save(registers: Registers, edit stack: [u8], top: Int) -> Receipt
   transfer.write_directory(edit stack, header, plan)
   transfer.write_core(edit stack, header, registers)
   transfer.write_sets(edit stack, header, plan, registers)
-  Receipt { model: registers.model, start, header, status: registers.status }
+  Receipt {
+    model: registers.model,
+    start,
+    header,
+    status: registers.status,
+    offsets: plan.offsets(),
+  }
 }
 
 // Checks the whole frame, and returns the registers that the task resumes with.
@@ -119,7 +131,7 @@ pub fn restore(receipt: Receipt, stack: [u8]) -> Registers fails Malformed | Pri
   claim succeeds == is_acceptable(receipt, stack)
   claim if succeeds { is_restored(result, receipt, stack) }
   claim if succeeds { result.status >> 8 == receipt.status >> 8 }
-  claim (fails Malformed(_)) == not is_well_formed(receipt, stack)
+  claim (fails Malformed(_)) == not is_intact(receipt, stack)
 
   var restored = Registers.new(receipt.model)
   restore_into(edit restored, receipt, stack)
@@ -135,10 +147,11 @@ pub fn restore_into(edit target: Registers, receipt: Receipt, stack: [u8])
   claim succeeds == is_acceptable(receipt, stack)
   claim if succeeds { is_restored(target, receipt, stack) } else { identical(target, old target) }
   claim if succeeds { target.status >> 8 == receipt.status >> 8 }
-  claim (fails Malformed(_)) == not is_well_formed(receipt, stack)
+  claim (fails Malformed(_)) == not is_intact(receipt, stack)
 
   header = receipt.header
   plan = format.check_frame(receipt.model, stack, header)
+  format.check_saved_sets(plan, receipt.offsets)
   changed = (stack.load_le64(header + format.status_offset) ^ receipt.status) & privileged_mask
   if changed != 0 { fail PrivilegedChange { bits: changed } }
 
@@ -148,17 +161,21 @@ pub fn restore_into(edit target: Registers, receipt: Receipt, stack: [u8])
 
 // The rest of this file is only for claims.
 
-spec fn is_well_formed(receipt: Receipt, stack: [u8]) -> Bool {
+// Whether there's a frame where the receipt says, and it still has the sets that were saved.
+spec fn is_intact(receipt: Receipt, stack: [u8]) -> Bool {
   any plan: Layout {
-    plan.model == receipt.model and format.is_frame(stack, receipt.header, plan)
+    plan.model == receipt.model
+      and format.is_frame(stack, receipt.header, plan)
+      and plan.keeps(receipt.offsets)
   }
 }
 
-// Whether the frame is well formed, and has the privileged bits that the task had.
+// Whether the frame is intact, and has the privileged bits that the task had.
 spec fn is_acceptable(receipt: Receipt, stack: [u8]) -> Bool {
   any plan: Layout {
     plan.model == receipt.model
       and format.is_frame(stack, receipt.header, plan)
+      and plan.keeps(receipt.offsets)
       and stack.load_le64(receipt.header + format.status_offset) >> 8 == receipt.status >> 8
   }
 }

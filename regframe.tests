@@ -21,7 +21,7 @@ fn task_using(sets: [RegisterSet]) -> Registers {
 test "a task that uses no set gets exactly the older header" {
   var stack = new_stack(500)
   receipt = save(task_using([]), edit stack, 460)
-  expect receipt == Receipt { model, start: 64, header: 64, status: 0x0305 }
+  expect receipt == Receipt { model, start: 64, header: 64, status: 0x0305, offsets: [0; 5] }
 
   var expected = concat([new_stack(64), "FRAM", [0, 0, 0, 0]])
   expected.extend([0x88, 0x77, 0x66, 0x55, 0x44, 0x33, 0x22, 0x11, 5, 3, 0, 0, 0, 0, 0, 0])
@@ -34,6 +34,7 @@ test "a frame with a set in each area, worked by hand" {
   var stack = new_stack(1024)
   receipt = save(task_using([:counter, :vector]), edit stack, 1024)
   expect receipt.header == 640 and receipt.start == 128
+  expect receipt.offsets == [0, -512, 0, 352, 0]
   header = stack[640..]
   expect header[4..8] == [0, 2, 0, 0]
   expect header[152..160] == [2, 0, 2, 0, 0x00, 0xfe, 0xff, 0xff]  // 512 bytes at -512
@@ -153,23 +154,12 @@ test "a lost directory entry is noticed" {
   }
 }
 
-// The format can't notice this one, as NOTES.md says.
-test "zeroed masks in the spare area, without their entry, are the frame of a task that has none" {
-  var task = task_using([]), with_masks = new_stack(384), without = new_stack(384)
-  _ = save(task, edit without, 384)
-  task.edit_set(:mask).fill(0)
-  _ = save(task, edit with_masks, 384)
-  expect with_masks != without
-  with_masks.store_le64(152, 0)
-  expect with_masks == without
-}
-
 test "a frame that has lost the entry for masks that are all zero is refused" {
   var task = task_using([]), stack = new_stack(384)
   task.edit_set(:mask).fill(0)
   receipt = save(task, edit stack, 384)
   stack.store_le64(152, 0)
-  expect restore(receipt, stack) fails Malformed(_)
+  expect restore(receipt, stack) fails :lost_set(:mask)
 }
 
 // On this model both sets have 32 bytes, and their ids are 4 and 5.
@@ -177,7 +167,7 @@ test "a frame in which one flipped bit has turned the counters into masks is ref
   var stack = new_stack(384)
   receipt = save(task_using([:counter]), edit stack, 384)
   stack[152] ^= 1
-  expect restore(receipt, stack) fails Malformed(_)
+  expect restore(receipt, stack) fails :lost_set(:counter)
 }
 
 test "a frame that's been given the older header's zeros in place of its sets is refused" {
@@ -185,8 +175,15 @@ test "a frame that's been given the older header's zeros in place of its sets is
   receipt = save(task_using([:vector, :float]), edit stack, 2048)
   stack[receipt.header..][4..8].fill(0)
   stack[receipt.header..][152..384].fill(0)
-  expect restore_into(edit live, receipt, stack) fails Malformed(_)
+  expect restore_into(edit live, receipt, stack) fails :lost_set(:vector)
   expect live == task_using([:mask])
+}
+
+test "a frame in which two sets of one size have traded ids is refused" {
+  var stack = new_stack(384)
+  receipt = save(task_using([:counter, :mask]), edit stack, 384)
+  stack.swap(152, 160)
+  expect restore(receipt, stack) fails :lost_set(:counter)
 }
 
 test "a frame has to be aligned, and all inside the stack" {
@@ -226,4 +223,5 @@ test "each refusal says what's wrong" {
   expect "{Malformed.repeated_set(2)}" == "directory entry 2 repeats a set"
   expect "{Malformed.wrong_overflow_size}" == "the overflow area's size doesn't match the directory"
   expect "{Malformed.stray_bytes}" == "an unused part of the frame isn't zero"
+  expect "{Malformed.lost_set(:mask)}" == "the mask set isn't where it was saved"
 }

@@ -257,10 +257,13 @@ test "a flipped bit changes only the register that it's in, or else the frame is
   plain.order = orders[each(0..orders.size)]
   var stack = plain.stack(1024, 640)
   uses = plain.frame().map(pair => pair.1)
-  receipt = regframe.Receipt { model, start: 1024 - uses.size, header: 640, status: 0 }
+
+  // The task used no set, so only the frame's own bytes can show the damage.
+  receipt = regframe.Receipt { model, start: 640, header: 640, status: 0, offsets: [0; 5] }
+  start = 1024 - uses.size
   bit = u8(1) << each(0..8)
   for offset, use in uses {
-    stack[receipt.start + offset] ^= bit
+    stack[start + offset] ^= bit
     var expected = copy plain
     match use {
       :structure => expect regframe.restore(receipt, stack) fails regframe.Malformed(_)
@@ -277,6 +280,6 @@ test "a flipped bit changes only the register that it's in, or else the frame is
       }
     }
 
-    stack[receipt.start + offset] ^= bit
+    stack[start + offset] ^= bit
   }
 }
