@@ -65,6 +65,16 @@ test "a stack that's too small, or a top that's outside it, is left alone" {
   expect save(task, edit stack, 896).start == 0
 }
 
+// The floats and the counters fill most of the spare area, so the masks' 48 bytes overflow.
+test "a stack that's larger by what NoRoom says is missing has just enough room" {
+  var task = Registers.new(Model { has_float: true, has_counter: true, vector_width: 48 })
+  for set in [RegisterSet.float, :counter, :mask] { task.edit_set(set).fill(7) }
+  var stack = new_stack(448)
+  expect save(task, edit stack, 448).start == 16
+  expect save(task, edit stack, 384) fails NoRoom { missing: 64 }
+  expect save(task, edit stack, 447) fails NoRoom { missing: 1 }
+}
+
 test "an unedited frame restores every register" (sets: [RegisterSet], slack: u8) {
   var stack = new_stack(2048)
   task = task_using(sets)
