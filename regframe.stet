@@ -94,8 +94,9 @@ pub fn save(registers: Registers, edit stack: [u8], top: Int) -> Receipt
 
   // It writes a frame that's well formed and holds the registers, and it writes nowhere else.
   spec planned = transfer.layout_for(registers)
+  spec lowest_top = header_size + (-planned.overflow_start).round_up(64)
 
-  claim succeeds == (header_size + (-planned.overflow_start).round_up(64) <= top <= stack.size)
+  claim succeeds == (lowest_top <= top <= stack.size)
   claim if fails { stack == old stack }
   claim if succeeds {
     result.model == registers.model
@@ -106,6 +107,12 @@ pub fn save(registers: Registers, edit stack: [u8], top: Int) -> Receipt
       and format.is_frame(stack, result.header, planned)
       and format.holds(stack, result.header, planned, registers)
       and format.differs_only_in(old stack, stack, result.start, result.header + header_size)
+  }
+
+  // A refusal gives its cause, and says exactly how much more room would be enough.
+  claim if top < 0 or top > stack.size { fails OutsideStack(outside) and outside.top == top }
+  claim if 0 <= top < lowest_top and top <= stack.size {
+    fails NoRoom(short) and short.missing == lowest_top - top
   }
 
   if top < 0 or top > stack.size { fail OutsideStack { top } }
