@@ -26,7 +26,7 @@ SPEC.md is a brief, so these were decided here. README.md has the processor and 
 - A handler's write to a privileged bit is let into the frame, and is refused only when the frame is restored.
 - If a frame is malformed and changes privileged bits too, it's reported as malformed.
 - Any value of `pc` or of another register is restored. Whether the task can run there is the caller's concern.
-- `NoRoom` says how far the frame's start would lie below the stack's bottom, or below `floor`.
+- `NoRoom` says how much higher `save`'s `top` would have to be, or how much lower `add`'s `floor`.
 - Adding a set that's already in the frame keeps its values. A set can't be removed.
 - `floor` doesn't matter to a set that fits in the header's spare area.
 - If a set is added through one `Frame`, another's `read` finds it at once. Its `has`, `start`, `address_of` and `write` don't until it's opened again, or an `add` on it succeeds.

@@ -77,7 +77,7 @@ A frame that has lost a set can still be well formed. So the receipt says where 
 - Whatever bytes a handler leaves on the stack, each set that the task was using is restored from where it was saved, or nothing is restored.
 - Sets are aligned, and overlap neither each other nor the older header's fields.
 - Whichever sets are saved or added, the header keeps the older one's size and fields. A task that uses no set gets exactly the older header. If an older handler writes straight to the core registers' bytes and leaves the privileged bits alone, what it wrote is restored, and so is every set.
-- `save` succeeds exactly when `top` is in the stack and the frame fits below it.
+- `save` succeeds exactly when `top` is in the stack and the frame fits below it. If it doesn't fit, `NoRoom` says exactly how much higher `top` has to be.
 - `add` succeeds exactly when the frame is well formed, and the set is already there, fits in the spare area, or fits at or above `floor`. No set moves, and no other is added.
 - `save` and `add` write only inside the frame, `add` doesn't grow it below `floor`, and neither writes anything if it fails.
 - With `max_frame_size` bytes between `floor` and `top`, any task can be saved, and any sets can then be added in any order.
@@ -96,7 +96,7 @@ A frame that has lost a set can still be well formed. So the receipt says where 
 A call panics if it names a register that the model lacks, adds a set that it lacks, or gives a value of the wrong width. So does a `Frame`'s read or write on a stack that ends before the frame does, and `restore_into` with registers of another model.
 
 ### Only tested
-- Which kind of `Malformed` a refusal gives, the bits in a `PrivilegedChange`, which failure `save` gives and the number in it, and the words of each message.
+- Which kind of `Malformed` a refusal gives, the bits in a `PrivilegedChange`, and the words of each message.
 
 The tests also compare the package with hand-worked frames, and with a separate plain version of the format, under one handler and under two that take turns. They flip each bit of three frames, and a script runs every model with every choice of sets.
 

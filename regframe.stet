@@ -117,10 +117,13 @@ pub fn save(registers: Registers, edit stack: [u8], top: Int) -> Receipt
 
   if top < 0 or top > stack.size { fail OutsideStack { top } }
   plan = transfer.layout_for(registers)
+
+  // The header is aligned, so room below it only comes in whole steps.
+  needed = header_size + Int(-plan.overflow_start).round_up(layout.header_alignment)
+  if top < needed { fail NoRoom { missing: needed - top } }
+
   header = layout.align_down(top - header_size, layout.header_alignment)
   start = header + plan.overflow_start
-  if start < 0 { fail NoRoom { missing: -start } }
-
   transfer.write_directory(edit stack, header, plan)
   transfer.write_core(edit stack, header, registers)
   transfer.write_sets(edit stack, header, plan, registers)

@@ -55,7 +55,7 @@ test "a set is saved for one changed bit, and omitted once that's changed back" 
 test "a stack that's too small, or a top that's outside it, is left alone" {
   var stack = new_stack(896)
   task = task_using([:vector])
-  expect save(task, edit stack, 895) fails NoRoom { missing: 64 }
+  expect save(task, edit stack, 895) fails NoRoom { missing: 1 }
   expect save(task, edit stack, 0) fails NoRoom { missing: 896 }
   for top in [-1, 897, Int.min_value(), Int.max_value()] {
     expect save(task, edit stack, top) fails OutsideStack { .. }
