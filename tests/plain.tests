@@ -183,8 +183,7 @@ type Handler = first | second
 type Action = add(RegisterSet, Floor) | poke(RegisterSet, u16, u8) | set_pc(u64) | reopen
 type Floor = bottom | exact_fit | one_short | above_the_frame
 
-// Each reads every set, but writes only to those that were there when it last opened the frame or
-// added a set.
+// Each reads and writes every set that's in the frame, whichever of them added it.
 test "two handlers that take turns agree with the plain version" (
   model: NarrowModel,
   task_steps: List<Step>,
@@ -195,10 +194,8 @@ test "two handlers that take turns agree with the plain version" (
   receipt = regframe.save(task, edit stack, stack.size)
   header = receipt.header
   var frames = List.filled(2, Frame.open(model, stack, header))
-  var known = List.filled(2, plain.order)
   for (handler, action) in turns {
     edit frame = frames[Int(handler)]
-    edit known_sets = known[Int(handler)]
     match action {
       :add(name, choice) => if plain.sets.has(name) {
         var grown = copy plain
@@ -214,13 +211,12 @@ test "two handlers that take turns agree with the plain version" (
         if floor <= start or grown.frame().size == plain.frame().size {
           frame.add(edit stack, name, floor)
           plain = grown
-          known_sets = copy plain.order
         } else {
           expect frame.add(edit stack, name, floor) fails regframe.NoRoom(short)
             and short.missing == floor - start
         }
       }
-      :poke(name, pick, byte) => if known_sets.has(name) {
+      :poke(name, pick, byte) => if plain.order.has(name) {
         (number, value) = plain.sets[name].poke(pick, byte)
         frame.write(edit stack, name, number, value)
       } else if plain.sets.get(name) is some(set) {
@@ -232,10 +228,7 @@ test "two handlers that take turns agree with the plain version" (
         plain.core[0] = value
         frame.write_core(edit stack, :pc, value)
       }
-      :reopen => {
-        frame = Frame.open(model, stack, header)
-        known_sets = copy plain.order
-      }
+      :reopen => frame = Frame.open(model, stack, header)
     }
 
     expect stack == plain.stack(stack.size, header)
