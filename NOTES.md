@@ -29,7 +29,7 @@ SPEC.md is a brief, so these were decided here. README.md has the processor and 
 - `NoRoom` says how much higher `save`'s `top` would have to be, or how much lower `add`'s `floor`.
 - Adding a set that's already in the frame keeps its values. A set can't be removed.
 - `floor` doesn't matter to a set that fits in the header's spare area.
-- If a set is added through one `Frame`, another's `read` finds it at once. Its `has`, `start`, `address_of` and `write` don't until it's opened again, or an `add` on it succeeds.
-- `read` doesn't report damage that was done after the `Frame` was opened. `add` and `restore` do.
+- If a set is added through one `Frame`, another's `read` and `write` find it at once. Its `has`, `start` and `address_of` don't until it's opened again, or an `add` on it succeeds.
+- `read` doesn't report damage that was done after the `Frame` was opened. `add` and `restore` do, and so does a `write` to a set that the `Frame` doesn't know of.
 - `Frame.open` and `add` have no receipt, so only restoring reports `lost_set`.
 - A receipt can be used more than once, and its `start` isn't updated when a set is added.

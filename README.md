@@ -36,7 +36,7 @@ demo/main.stet goes further, with two frames that are refused. Build it with `st
 | `restore_into(edit task, receipt, stack)` | Does the same in place, reusing the task's memory. |
 | `Frame.open(model, stack, header)` | Checks a frame, for a handler. Fails with `Malformed`. |
 | `frame.read_core`, `write_core` | Read and write `:pc`, `:status` or `:general(n)`. |
-| `frame.read`, `write`, `address_of` | Reach a register of a set. An omitted one reads as its initial value, and writing it fails with `Omitted`. |
+| `frame.read`, `write`, `address_of` | Reach a register of a set. An omitted one reads as its initial value, and writing it fails with `Omitted`, or with `Malformed` if the frame has been damaged. |
 | `frame.add(edit stack, set, floor)` | Adds an omitted set in its initial state, growing the frame no lower than `floor`. Fails with `NoRoom` or `Malformed`. |
 | `max_frame_size(model)` | Says how much stack is enough for any frame. |
 
@@ -81,14 +81,14 @@ A frame that has lost a set can still be well formed. So the receipt says where 
 - `add` succeeds exactly when the frame is well formed, and the set is already there, fits in the spare area, or fits at or above `floor`. No set moves, and no other is added.
 - `save` and `add` write only inside the frame, `add` doesn't grow it below `floor`, and neither writes anything if it fails.
 - With `max_frame_size` bytes between `floor` and `top`, any task can be saved, and any sets can then be added in any order.
-- A handler reads the values that would be restored, even in a set that was added through another `Frame`. A write to a set, `pc`, `status` or a general register changes that register alone, and is restored unless it changes a privileged bit. Adding a set changes no register.
+- A handler reads the values that would be restored, even in a set that was added through another `Frame`. A write to a set succeeds exactly when the set is in the frame, whichever `Frame` added it. A write to a set, `pc`, `status` or a general register changes that register alone, and is restored unless it changes a privileged bit. Adding a set changes no register.
 - In `Registers`, `write` changes one register, `reset` changes one set, and writing a register through `edit_set` is the same as `write`.
 - The sets' sizes, their places and what counts as well formed match the two tables above. documented.stet and older_header.stet state those in numbers of their own.
 - No bytes on the stack can cause a panic. `save`, `Frame.open`, `read` and `add` never allocate, in a native build.
 
 ### Where the proofs stop
-- What a `Frame` reads and writes is proved while its frame is still well formed, and has only had registers edited and sets added. If the frame is damaged or another is saved over it, open it again. Only `Frame.open`, `add` and restoring report damage.
-- `has`, `start`, `address_of` and `write` go by the sets that were there when that `Frame` was opened, or when its `add` last succeeded. So `write` fails with `Omitted` for a set that another `Frame` has added since. Call `add` first, which keeps the set's values.
+- What a `Frame` reads and writes is proved while its frame is still well formed, and has only had registers edited and sets added. If the frame is damaged or another is saved over it, open it again. Only `Frame.open`, `add` and restoring always check for damage.
+- `has`, `start` and `address_of` go by the sets that were there when that `Frame` was opened, or when its `add` last succeeded. If another `Frame` may have added one since, open it again.
 - The caller has to keep the receipt from the handler, give a `floor` above its own data, and start `stack` at a multiple of 64. Nothing checks those.
 - Damage to a register's bytes can't be told from an edit. Nor can damage to the entry of a set that a handler added, if it leaves a well-formed frame, since the receipt doesn't know of that set. NOTES.md has examples.
 

@@ -195,6 +195,9 @@ test "a damaged entry for an added set isn't followed" {
   stack.store_le32(receipt.header + 168, 3 + 256 * 128)
   stack.store_le32(receipt.header + 172, each(u32(0x7fff_fff0), 0x8000_0000, 16))
   expect frame.read(stack, :float, 0) == [0; 8]
+  before = stack
+  expect frame.write(edit stack, :float, 0, "float #0") fails :misplaced_set(2)
+  expect stack == before
   expect regframe.restore(receipt, stack) fails :misplaced_set(2)
 }
 
