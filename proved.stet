@@ -8,6 +8,7 @@ pub fn restores_exactly(task: Registers, edit live: Registers, edit stack: [u8],
   require live.model == task.model
 
   claim result
+  claim never panics
 
   receipt = regframe.save(task, edit stack, top) catch _ { return true }
   restored = regframe.restore(receipt, stack) catch _ { return false }
@@ -183,6 +184,36 @@ pub fn a_saved_set_is_never_lost(
     forged, receipt.header, plan, restored, set, number, address,
   )
   restored.read(set, number) == forged[address..address + task.model.width_of(set)]
+}
+
+// Whatever bytes are on the stack when a frame is opened, and whatever they've become when it's
+// used, no call panics. The package's `must not panic` doesn't say that, since it lets a function
+// require anything of its caller. Here the calls have to meet what they require.
+pub fn no_bytes_cause_a_panic(
+  receipt: Receipt,
+  opened: [u8],
+  edit stack: [u8],
+  edit task: Registers,
+  register: CoreRegister,
+  set: RegisterSet,
+  number: Size,
+  value: [u8],
+  floor: Size,
+) {
+  require stack.size == opened.size, task.model == receipt.model
+
+  claim never panics
+
+  _ = regframe.restore(receipt, stack) catch _ {}
+  regframe.restore_into(edit task, receipt, stack) catch _ {}
+  var frame = Frame.open(receipt.model, opened, receipt.header) catch _ { return }
+  frame.write_core(edit stack, register, frame.read_core(stack, register))
+  if number < receipt.model.count_of(set) and value.size == receipt.model.width_of(set) {
+    _ = frame.address_of(set, number)
+    _ = frame.read(stack, set, number)
+    frame.write(edit stack, set, number, value) catch _ {}
+    frame.add(edit stack, set, floor) catch _ {}
+  }
 }
 
 // `edit_set` lends a set's present values, and writing a register there is the same as `write`.
