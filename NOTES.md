@@ -8,6 +8,8 @@ SPEC.md is a brief, so these were decided here. README.md has the processor and 
 - **Is a frame with stray bytes malformed?** Yes. Padding and unused space have to be zero, so that a lost directory entry is noticed and doesn't silently reset a set.
 - **May a handler drop a set that was saved?** No. The frame is refused, even if it's otherwise well formed, since damage looks just the same. To reset a set, a handler writes its initial values. The alternative is to take a dropped set as a request to reset it.
 - **Should damage to an added set's entry always be noticed?** It isn't, if it leaves a well-formed frame, since the receipt knows only the sets that were saved. If the last entry is lost, and was for all-zero masks in the spare area, they come back with all bits set. And where two sets have the same size, one flipped bit can turn the added one into the other. Noticing those would take a change to the format, such as a byte that says again which sets are there.
+- **Should `has`, `start` and `address_of` look at the stack?** They aren't given it, so they miss a set that another `Frame` has added, as a receipt's `start` does. A nested frame that's saved at such a start overwrites that set, and restoring can't tell that from an edit. The alternative is to pass them the stack, which changes each call and lets it fail.
+- **Should restoring have a floor?** It has none, since a handler is taken to have all of `stack`. So a hand-written entry can put the bytes that lie below the frame in the task's registers. If a handler is to be kept from those, the receipt would have to hold a floor that `save` is given.
 
 ## Rules that must always hold
 1. If my handler edits nothing, my task gets every register back exactly.

@@ -40,7 +40,7 @@ demo/main.stet goes further, with two frames that are refused. Build it with `st
 | `frame.add(edit stack, set, floor)` | Adds an omitted set in its initial state, growing the frame no lower than `floor`. Fails with `NoRoom` or `Malformed`. |
 | `max_frame_size(model)` | Says how much stack is enough for any frame. |
 
-An address is an index into `stack`, so that slice should start at a multiple of 64. A handler that runs on the same stack has to keep its own data below `floor`. Naming a register that the model lacks, or giving a value of the wrong width, is the caller's mistake and panics. `model.count_of(set)` and `model.width_of(set)` say what's there.
+An address is an index into `stack`, so that slice should start at a multiple of 64. A handler that runs on the same stack has to keep its own data below `floor`, and a nested frame has to go there too. `receipt.start` is too high for one once a set has been added below it. Naming a register that the model lacks, or giving a value of the wrong width, is the caller's mistake and panics. `model.count_of(set)` and `model.width_of(set)` say what's there.
 
 ## The processor
 Every model has `pc`, `status` and 16 general registers, of 64 bits each. The low byte of `status` is the task's own, and the other 56 bits are privileged. A `Model` says which of these sets it has as well.
@@ -89,7 +89,8 @@ A frame that has lost a set can still be well formed. So the receipt says where 
 ### Where the proofs stop
 - What a `Frame` reads and writes is proved while its frame is still well formed, and has only had registers edited and sets added. If the frame is damaged or another is saved over it, open it again. Only `Frame.open`, `add` and restoring always check for damage.
 - `has`, `start` and `address_of` go by the sets that were there when that `Frame` was opened, or when its `add` last succeeded. If another `Frame` may have added one since, open it again.
-- The caller has to keep the receipt from the handler, give a `floor` above its own data, and start `stack` at a multiple of 64. Nothing checks those.
+- The caller has to keep the receipt from the handler, give a `floor` above its own data and any nested frame, and start `stack` at a multiple of 64. Nothing checks those.
+- Restoring has no floor. A handler that writes an entry by hand can make its set out of the bytes below the frame, so `stack` should hold nothing there that the task mustn't see.
 - Damage to a register's bytes can't be told from an edit. Nor can damage to the entry of a set that a handler added, if it leaves a well-formed frame, since the receipt doesn't know of that set. NOTES.md has examples.
 
 ### Checked at run time

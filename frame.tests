@@ -119,6 +119,25 @@ test "two handlers that opened the same frame keep each other's sets" {
   expect regframe.restore(receipt, stack).read(:mask, 0) == [1, 2]
 }
 
+test "a nested frame has to go below an added set, which an earlier start doesn't allow for" {
+  var stack = List.filled(2048, u8(0xaa))
+  receipt = regframe.save(new_task(), edit stack, 2048)
+  var frame = Frame.open(model, stack, receipt.header)
+  earlier = Frame.open(model, stack, receipt.header)
+  frame.add(edit stack, :float, floor: 0)
+  frame.add(edit stack, :matrix, floor: 0)
+  expect earlier.start() == receipt.start and not earlier.has(:matrix)
+
+  var nested = Registers.new(model)
+  nested.write(:counter, 3, "counter3")
+  _ = regframe.save(nested, edit stack, top: Frame.open(model, stack, receipt.header).start())
+  expect regframe.restore(receipt, stack) == new_task()
+
+  // This one overwrites the matrix, and that can't be told from an edit, as NOTES.md says.
+  _ = regframe.save(nested, edit stack, top: earlier.start())
+  expect regframe.restore(receipt, stack).read(:matrix, 7) == "counter3".bytes
+}
+
 test "nothing is added to a frame that was damaged after it was opened" {
   var (stack, receipt) = interrupt()
   var frame = Frame.open(model, stack, receipt.header)
@@ -142,6 +161,16 @@ test "damage to an added set's entry is restored if it leaves a well-formed fram
   expect regframe.restore(receipt, stack) == expected
   stack.store_le64(152, 0)
   expect regframe.restore(receipt, stack) == Registers.new(twins)
+}
+
+// Restoring has no floor, as NOTES.md says.
+test "an entry that's written by hand takes its set from whatever lies below the frame" {
+  var stack = List.filled(1024, u8(0xaa))
+  receipt = regframe.save(Registers.new(model), edit stack, 1024)
+  stack.store_le32(receipt.header + 4, 256)
+  stack.store_le32(receipt.header + 152, 2 + 256 * 256)
+  stack.store_le32(receipt.header + 156, u32.wrap(-256))
+  expect regframe.restore(receipt, stack).read(:vector, 0) == [0xaa; 16]
 }
 
 test "max_frame_size has room for sets added in any order" (

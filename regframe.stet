@@ -37,8 +37,8 @@ pub const header_size = layout.header_size
 pub data Receipt {
   model: Model,
 
-  // Where the frame started when it was saved. The handler's own stack can begin here, or lower if
-  // it may add sets.
+  // Where the frame started when it was saved. The handler's own stack, or a nested frame, can
+  // begin here if no set will be added. Otherwise it has to begin at the floor that `add` is given.
   start: Size,
 
   // Where the header starts, which is what the handler needs in order to open the frame.
