@@ -39,8 +39,10 @@ pub fn any_sets_keep_the_older_header(
   receipt = regframe.save(task, edit stack, top)
   var frame = Frame.open(task.model, stack, receipt.header) catch _ { return false }
   for set in added {
-    // Adding a set moves no header, changes no register, and writes nothing above the header.
+    // Adding a set moves no header, and changes no register.
     invariant frame.header == header and frame.model() == task.model and frame.holds(stack, task)
+
+    // Nor does it write anything above the header.
     invariant differs_only_in(old stack, stack, 0, header + 384)
 
     if task.model.has(set) {
