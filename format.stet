@@ -171,7 +171,7 @@ fn check_entry(edit plan: Layout, stack: [u8], header: Int, entry: u64) fails Ma
   check_unused(stack, header + slot.end, header + slot.padded_end)
 }
 
-// If stray bytes were let by, a frame that had lost an entry would silently reset that set.
+// If stray bytes were let by, losing an added set's entry would silently reset that set.
 fn check_unused(stack: [u8], start: Int, end: Int) fails Malformed {
   require 0 <= start <= end <= stack.size
 

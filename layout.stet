@@ -1,7 +1,6 @@
 // Decides where each set goes in a frame. Offsets count from the start of the header, so those in
 // the overflow area are negative, and a frame means the same wherever it lies.
 
-import arrays
 import ./processor { Model, RegisterSet, set_count }
 
 must not panic
@@ -98,7 +97,13 @@ pub fn Layout.has(self, set: RegisterSet) -> Bool { @slot(set).start != 0 }
 // Where a set lies. The slot of an omitted set is empty.
 pub fn Layout.slot(self, set: RegisterSet) -> Slot { @slots[Int(set)] }
 
-pub fn Layout.offsets(self) -> Offsets { arrays.map(@slots, slot => slot.start) }
+pub fn Layout.offsets(self) -> Offsets {
+  claim every set: RegisterSet { result[Int(set)] == @slot(set).start }
+
+  var starts: Offsets = [0; set_count]
+  for position, slot in @slots { starts[position] = slot.start }
+  starts
+}
 
 // Gives a set the highest aligned place that's free in the spare area, or if it doesn't fit there,
 // in the overflow area.
