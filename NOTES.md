@@ -6,10 +6,9 @@ SPEC.md is a brief, so these were decided here. README.md has the processor and 
 - **Where does an added set go?** The overflow area lies below the header and grows down, as the stack does, so nothing that's in the frame moves. The handler says how far down the stack is free.
 - **Privileged bits are compared with what?** With their value when the task was interrupted. That's in a receipt that the caller keeps, since a handler can rewrite anything in the frame.
 - **Is a frame with stray bytes malformed?** Yes. Padding and unused space have to be zero, so that a lost directory entry is noticed and doesn't silently reset a set.
-- **May a handler drop a set that was saved?** No. The frame is refused, even if it's otherwise well formed, since damage looks just the same. To reset a set, a handler writes its initial values. The alternative is to take a dropped set as a request to reset it.
-- **Should damage to an added set's entry always be noticed?** It isn't, if it leaves a well-formed frame, since the receipt knows only the sets that were saved. If the last entry is lost, and was for all-zero masks in the spare area, they come back with all bits set. And where two sets have the same size, one flipped bit can turn the added one into the other. Noticing those would take a change to the format, such as a byte that says again which sets are there.
-- **Should `has`, `start` and `address_of` look at the stack?** They aren't given it, so they miss a set that another `Frame` has added, as a receipt's `start` does. A nested frame that's saved at such a start overwrites that set, and restoring can't tell that from an edit. The alternative is to pass them the stack, which changes each call and lets it fail.
-- **Should restoring have a floor?** It has none, since a handler is taken to have all of `stack`. So a hand-written entry can put the bytes that lie below the frame in the task's registers. If a handler is to be kept from those, the receipt would have to hold a floor that `save` is given.
+- **Does a nest open a level that has lost a saved set?** Yes, and it adds other sets to it, since only leaving is said to refuse that. But adding the lost set itself is refused with `lost_set`. It could land where it was saved, and the level would then come back with that set silently reset, against rule 13. The alternative is to refuse to open or add to such a level at all.
+- **Is a `Frame` that a nest opened bound by the level's limit?** No, it's an ordinary `Frame`, since those calls stay as they are. Its `add` goes by the floor that it's given, and an overrun is noticed on leaving. It mustn't be used once its level is gone. The alternative is a second kind of frame, whose every call is given the nest.
+- **What if leaving is given a stack that ends before an outer level's header does?** It's refused with `outside_stack`, since that level can't be checked for an overrun.
 
 ## Rules that must always hold
 1. If my handler edits nothing, my task gets every register back exactly.
@@ -23,15 +22,33 @@ SPEC.md is a brief, so these were decided here. README.md has the processor and 
 9. A set is added whenever there's room for it, and no other set moves.
 10. A stack with `max_frame_size` bytes has room for any sets, saved or added in any order.
 11. A set that my task was using comes back from where it was saved, or nothing is restored.
+12. Nothing done through a nest changes another level's bytes, or any outside its floor and top.
+13. Each level comes back at most once, innermost first, with exactly its registers and the edits made to them.
+14. If I add only sets that I kept room for, in any order and at any depth, there's always room.
+15. No level resumes with other privileged bits, or while any level overruns its limit.
+16. A call that a nest refuses leaves the nest, the stack and the registers as they were. A level or depth that isn't there is refused, and doesn't panic.
 
 ## Other rules
 - A handler's write to a privileged bit is let into the frame, and is refused only when the frame is restored.
 - If a frame is malformed and changes privileged bits too, it's reported as malformed.
 - Any value of `pc` or of another register is restored. Whether the task can run there is the caller's concern.
-- `NoRoom` says how much higher `save`'s `top` would have to be, or how much lower `add`'s `floor`.
+- `NoRoom` says how much higher `save`'s `top` would have to be, or how much lower `add`'s `floor`, a nest's floor or a level's limit.
 - Adding a set that's already in the frame keeps its values. A set can't be removed.
 - `floor` doesn't matter to a set that fits in the header's spare area.
 - If a set is added through one `Frame`, another's `read` and `write` find it at once. Its `has`, `start` and `address_of` don't until it's opened again, or an `add` on it succeeds.
 - `read` doesn't report damage that was done after the `Frame` was opened. `add` and `restore` do, and so does a `write` to a set that the `Frame` doesn't know of.
-- `Frame.open` and `add` have no receipt, so only restoring reports `lost_set`.
+- `Frame.open` and `Frame.add` have no receipt, so they never report `lost_set`.
 - A receipt can be used more than once, and its `start` isn't updated when a set is added.
+- A nest saves a frame below the lowest of its top, its innermost level's limit, and the lowest address that the running handler uses. What's on the stack makes no difference.
+- A level's limit is its start rounded down to 64, less the size, rounded up to 64, of each omitted set that it keeps room for. It never changes.
+- Entering is refused, in this order, if the nest is full, if that address is outside the stack, or if the limit would be under the floor.
+- Opening a level or adding to it is refused if it's malformed or, failing that, overruns its own limit. A set that no room was kept for is added if it fits.
+- Leaving is refused, in this order, if the nest is empty, if the innermost frame is malformed or has lost a saved set, if any level overruns its limit, or if the frame changes its own level's privileged bits. The outermost overrun is the one that's named. Other damage to an outer frame doesn't matter.
+- Unwinding drops the deeper levels, and restores and writes nothing.
+- A nest whose floor is above its top, or whose greatest depth is 0, can be made, and refuses every entry.
+
+### Decided by the owner
+- A handler can't drop a set that was saved. The frame is refused, even if it's otherwise well formed, since damage looks just the same. To reset a set, a handler writes its initial values.
+- The format doesn't guard an added set's entry, so damage to it goes unnoticed if it leaves a well-formed frame. If the last entry is lost, and was for all-zero masks in the spare area, they come back with all bits set. And where two sets have the same size, one flipped bit can turn the added one into the other.
+- `has`, `start` and `address_of` don't look at the stack, and report a frame as that `Frame` last knew it. A frame that's saved by hand at such a start can overwrite an added set, so nested frames belong in a nest.
+- Only a nest gives restoring a floor. With `restore`, a hand-written entry can put the bytes that lie below the frame in the task's registers.
