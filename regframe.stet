@@ -6,6 +6,7 @@ pub module
 import ./format
 import ./frame
 import ./layout { Layout }
+import ./nest
 import ./processor
 import ./registers
 import ./transfer
@@ -26,6 +27,9 @@ pub type CoreRegister = frame.CoreRegister
 pub type GeneralNumber = frame.GeneralNumber
 pub type NoRoom = frame.NoRoom
 pub type Omitted = frame.Omitted
+pub type Nest = nest.Nest
+pub type NestFull = nest.NestFull
+pub type NoSuchLevel = nest.NoSuchLevel
 
 // The bits of the status word that a handler can't change.
 pub const privileged_mask: u64 = processor.privileged_mask
@@ -123,6 +127,16 @@ pub fn save(registers: Registers, edit stack: [u8], top: Int) -> Receipt
   if top < needed { fail NoRoom { missing: needed - top } }
 
   header = layout.align_down(top - header_size, layout.header_alignment)
+  write_frame(registers, plan, edit stack, header)
+}
+
+// Writes a frame whose layout and place have been chosen, and are known to fit.
+internal inline fn write_frame(
+  registers: Registers,
+  plan: Layout,
+  edit stack: [u8],
+  header: Int,
+) -> Receipt {
   start = header + plan.overflow_start
   transfer.write_directory(edit stack, header, plan)
   transfer.write_core(edit stack, header, registers)

@@ -1,0 +1,106 @@
+// Keeps the frames of nested interrupts apart on one stack.
+
+import ./frame { NoRoom }
+import ./layout { Layout, header_alignment, header_size }
+import ./processor { Model, RegisterSet }
+import ./regframe { OutsideStack, Receipt }
+import ./registers { Registers }
+import ./transfer
+
+must not panic
+
+// A level owns the bytes from its limit to the end of its header.
+data Level { receipt: Receipt, limit: Size }
+
+// The interrupts that are in progress on a stack, as levels that count from 1, outermost first.
+// Keep it where the handlers can't reach it. It doesn't hold the stack, so give each method the
+// same one. It's unique because a copy could restore a level a second time.
+pub unique type Nest {
+  pub readonly model: Model,
+  pub readonly floor: Size,
+  pub readonly top: Int,
+  pub readonly max_depth: Size,
+  pub readonly depth: Size = 0,
+
+  // Only the first `depth` are in use. The rest are made in advance, so entering never allocates.
+  levels: List<Level>,
+}
+
+// The nest is already at its greatest depth.
+pub data NestFull { max_depth: Size }
+
+NestFull is Shown {
+  fn text(self) -> Text { "the nest is full, at depth {@max_depth}" }
+}
+
+pub data NoSuchLevel { level: Int }
+
+NoSuchLevel is Shown {
+  fn text(self) -> Text { "the nest has no level {@level}" }
+}
+
+// Makes an empty nest, whose frames will lie between `floor` and `top`.
+pub fn Nest.new(model: Model, floor: Size, top: Int, max_depth: Size) -> Nest {
+  // However great `max_depth` is, each level needs room for a header.
+  capacity = if top < floor { 0 } else { min(max_depth, (top - floor) / header_size) }
+  unused = Level {
+    receipt: Receipt { model, start: 0, header: 0, status: 0, offsets: [0; processor.set_count] },
+    limit: 0,
+  }
+
+  Nest { model, floor, top, max_depth, levels: List.filled(capacity, unused) }
+}
+
+// Where a level's header starts.
+pub fn Nest.header(self, level: Int) -> Size fails NoSuchLevel { @find(level).receipt.header }
+
+// The lowest address that a level's frame may grow to. Its handler's own data can begin below that.
+pub fn Nest.limit(self, level: Int) -> Size fails NoSuchLevel { @find(level).limit }
+
+fn Nest.find(self, level: Int) -> Level fails NoSuchLevel {
+  if level < 1 or level > @depth { fail NoSuchLevel { level } }
+  @levels[level - 1]
+}
+
+// Saves the registers as a new innermost level, and returns its number. The sets in `room_for` can
+// always be added to it later. If the running handler has data on this stack, `lowest_used` is that
+// data's lowest address. A failure changes nothing.
+pub fn Nest.enter(
+  edit self,
+  registers: Registers,
+  edit stack: [u8],
+  room_for: [RegisterSet] = [],
+  lowest_used: Int? = none,
+) -> Size fails NestFull | OutsideStack | NoRoom {
+  require registers.model == @model, every set in room_for { @model.has(set) }
+
+  claim never allocates
+
+  if @depth == @max_depth { fail NestFull { max_depth: @max_depth } }
+  free = if @depth == 0 { @top } else { @levels[@depth - 1].limit }
+  top = min(free, lowest_used else free)
+  if top < 0 or top > stack.size { fail OutsideStack { top } }
+
+  plan = transfer.layout_for(registers)
+  header = layout.align_down(top - header_size, header_alignment)
+  limit =
+    layout.align_down(header + plan.overflow_start, header_alignment) - room_to_add(plan, room_for)
+  if limit < @floor { fail NoRoom { missing: @floor - limit } }
+
+  receipt = regframe.write_frame(registers, plan, edit stack, header)
+  @levels[@depth] = Level { receipt, limit }
+  @depth += 1
+  @depth
+}
+
+// How much room is enough to add these sets to a frame, in any order.
+fn room_to_add(plan: Layout, sets: [RegisterSet]) -> Int {
+  var room = 0
+  for set in RegisterSet.all {
+    if sets.has(set) and not plan.has(set) {
+      room += plan.model.size_of(set).round_up(header_alignment)
+    }
+  }
+
+  room
+}
