@@ -1,9 +1,10 @@
 // Keeps the frames of nested interrupts apart on one stack.
 
+import ./format { Malformed }
 import ./frame { NoRoom }
 import ./layout { Layout, header_alignment, header_size }
 import ./processor { Model, RegisterSet }
-import ./regframe { OutsideStack, Receipt }
+import ./regframe { OutsideStack, PrivilegedChange, Receipt }
 import ./registers { Registers }
 import ./transfer
 
@@ -33,10 +34,30 @@ NestFull is Shown {
   fn text(self) -> Text { "the nest is full, at depth {@max_depth}" }
 }
 
+// There's no level to leave.
+pub data NestEmpty {}
+
+NestEmpty is Shown {
+  fn text(self) -> Text { "the nest is empty" }
+}
+
 pub data NoSuchLevel { level: Int }
 
 NoSuchLevel is Shown {
   fn text(self) -> Text { "the nest has no level {@level}" }
+}
+
+pub data NoSuchDepth { depth: Int }
+
+NoSuchDepth is Shown {
+  fn text(self) -> Text { "the nest can't be unwound to depth {@depth}" }
+}
+
+// A level's header says that its frame reaches this many bytes below its limit.
+pub data Overrun { level: Int, bytes: Int }
+
+Overrun is Shown {
+  fn text(self) -> Text { "level {@level} overruns its limit by {@bytes} bytes" }
 }
 
 // Makes an empty nest, whose frames will lie between `floor` and `top`.
@@ -103,4 +124,49 @@ fn room_to_add(plan: Layout, sets: [RegisterSet]) -> Int {
   }
 
   room
+}
+
+// Removes the innermost level, and returns the registers that it resumes with. A failure changes
+// nothing.
+pub fn Nest.leave(edit self, stack: [u8]) -> Registers
+    fails NestEmpty | Malformed | Overrun | PrivilegedChange {
+  var restored = Registers.new(@model)
+  @leave_into(edit restored, stack)
+  restored
+}
+
+// Does the same in place, as `restore_into` does.
+pub fn Nest.leave_into(edit self, edit target: Registers, stack: [u8])
+    fails NestEmpty | Malformed | Overrun | PrivilegedChange {
+  require target.model == @model
+
+  if @depth == 0 { fail NestEmpty {} }
+  receipt = @levels[@depth - 1].receipt
+  @check_limits(stack) catch refusal {
+    // Damage to the innermost frame is reported first. Otherwise it's restoring that looks for it.
+    format.check_saved_sets(format.check_frame(@model, stack, receipt.header), receipt.offsets)
+    fail refusal
+  }
+
+  regframe.restore_into(edit target, receipt, stack)
+  @depth -= 1
+}
+
+fn Nest.check_limits(self, stack: [u8]) fails Malformed | Overrun {
+  for index in 0..@depth { @levels[index].check_limit(stack, index + 1) }
+}
+
+// This goes by the header's overflow size alone, so other damage neither hides an overrun nor
+// counts as one.
+fn Level.check_limit(self, stack: [u8], number: Int) fails Malformed | Overrun {
+  header = @receipt.header
+  if header > stack.size - header_size { fail Malformed.outside_stack }
+  start = header - stack.load_le32(header + format.overflow_size_offset)
+  if start < @limit { fail Overrun { level: number, bytes: @limit - start } }
+}
+
+// Drops the levels that are deeper than `depth`, without restoring them.
+pub fn Nest.unwind(edit self, depth: Int) fails NoSuchDepth {
+  if depth < 0 or depth > @depth { fail NoSuchDepth { depth } }
+  @depth = depth
 }

@@ -1,3 +1,5 @@
+import ./frame { Frame }
+
 // The sets' sizes are matrix 64, vector 256, float 128, counter 32 and mask 16.
 const model = Model { has_float: true, has_counter: true, vector_width: 16, matrix_width: 8 }
 
@@ -20,7 +22,7 @@ fn Nest.places(self) -> List<(Int, Int)> {
   places
 }
 
-test "each level is saved below the one before, until the nest is full" {
+test "levels are saved below one another until the nest is full, and come back innermost first" {
   var nest = new_nest(), stack = new_stack()
   expect nest.enter(task(1), edit stack) == 1
   expect nest.enter(task(2, [:vector]), edit stack) == 2
@@ -28,6 +30,11 @@ test "each level is saved below the one before, until the nest is full" {
   before = stack
   expect nest.enter(task(4), edit stack) fails NestFull { max_depth: 3 }
   expect nest.places() == [(1664, 1664), (1280, 1024), (640, 640)] and stack == before
+
+  expect nest.leave(stack) == task(3)
+  expect nest.leave(stack) == task(2, [:vector])
+  expect nest.leave(stack) == task(1)
+  expect nest.leave(stack) fails NestEmpty {}
 }
 
 test "a level's frame is the one that save writes" (sets: [RegisterSet], slack: u8) {
@@ -94,7 +101,131 @@ test "a level that isn't there has no header or limit" {
   expect nest.limit(level) fails NoSuchLevel(_)
 }
 
+test "leaving fills existing registers, and resets the sets that the level omits" {
+  var nest = new_nest(), stack = new_stack(), live = task(9, RegisterSet.all)
+  expect nest.leave_into(edit live, stack) fails NestEmpty {}
+  expect live == task(9, RegisterSet.all)
+  _ = nest.enter(task(1, [:float]), edit stack)
+  nest.leave_into(edit live, stack)
+  expect live == task(1, [:float]) and nest.depth == 0
+}
+
+test "unwinding drops the deeper levels, and only goes to a depth that's there" {
+  var nest = new_nest(), stack = new_stack()
+  for pc in u8(1)..=3 { _ = nest.enter(task(pc), edit stack) }
+  nest.unwind(3)
+  expect nest.depth == 3
+  nest.unwind(1)
+  for depth in [Int.min_value(), -1, 2, 3, Int.max_value()] {
+    expect nest.unwind(depth) fails NoSuchDepth(missing) and missing.depth == depth
+  }
+
+  expect nest.leave(stack) == task(1)
+  expect nest.leave(stack) fails NestEmpty {}
+}
+
+test "no level leaves while an outer one has grown past its limit" {
+  var nest = new_nest(), stack = new_stack()
+  _ = nest.enter(task(1, [:float, :counter]), edit stack)
+  _ = nest.enter(task(2, [:counter]), edit stack)
+  var outer = Frame.open(model, stack, 1664)
+  outer.add(edit stack, :matrix, floor: 0)
+  expect Frame.open(model, stack, 1280).read(stack, :counter, 0) == [0; 8]
+  expect Frame.open(model, stack, 1664) succeeds
+
+  expect nest.leave(stack) fails Overrun { level: 1, bytes: 64 }
+  expect nest.depth == 2
+  nest.unwind(1)
+  expect nest.leave(stack) fails Overrun { level: 1, bytes: 64 }
+  nest.unwind(0)
+  _ = nest.enter(task(3), edit stack)
+  expect nest.leave(stack) == task(3)
+}
+
+// Writes a first directory entry for the vectors, and an overflow size to match.
+fn write_vectors_entry(edit stack: [u8], header: Int) {
+  stack.store_le32(header + 4, 256)
+  stack.store_le32(header + 152, 2 + 256 * 256)
+  stack.store_le32(header + 156, u32.wrap(-256))
+}
+
+test "an entry that's written by hand can't reach below the limit" {
+  var nest = new_nest(), stack = new_stack()
+  _ = nest.enter(task(1), edit stack)
+  write_vectors_entry(edit stack, 1664)
+  expect nest.leave(stack) fails Overrun { level: 1, bytes: 256 }
+
+  stack[1664..1668].fill(0)
+  expect nest.leave(stack) fails :bad_magic
+}
+
+test "a level resumes with its own privileged bits, and not with another level's" {
+  var nest = new_nest(), stack = new_stack(), a = task(1), b = task(2), live = task(9, [:mask])
+  a.status = 0x100
+  b.status = 0x200
+  _ = nest.enter(a, edit stack)
+  _ = nest.enter(b, edit stack)
+  frame = Frame.open(model, stack, nest.header(2))
+  frame.write_core(edit stack, :status, 0x100)
+  expect nest.leave_into(edit live, stack) fails PrivilegedChange { bits: 0x300 }
+  expect nest.depth == 2 and live == task(9, [:mask])
+
+  frame.write_core(edit stack, :status, 0x2ff)
+  b.status = 0x2ff
+  expect nest.leave(stack) == b
+  expect nest.leave(stack) == a
+}
+
+test "other damage to an outer frame doesn't stop an inner one from entering or leaving" {
+  var nest = new_nest(), stack = new_stack()
+  _ = nest.enter(task(1), edit stack)
+  stack[1664..1668].fill(0)
+  _ = nest.enter(task(2), edit stack)
+  expect nest.header(2) == 1280 and nest.leave(stack) == task(2)
+  expect nest.leave(stack) fails :bad_magic
+  expect nest.depth == 1
+}
+
+// Each fault is mended in turn, which shows the next.
+test "leaving reports damage, then a lost set, then the outermost overrun, then privileged bits" {
+  var nest = new_nest(), stack = new_stack(), live = task(9, [:mask])
+  _ = nest.enter(task(1), edit stack, room_for: [:mask])
+  _ = nest.enter(task(2), edit stack)
+  _ = nest.enter(task(3, [:counter]), edit stack)
+  expect nest.places() == [(1664, 1600), (1216, 1216), (832, 832)]
+  saved = stack
+  stack[832 + 17] = 1
+  stack[1664..1672].fill(0xff)
+  stack.store_le32(1216 + 4, 1)
+  stack[832 + 152..1216].fill(0)
+  stack[832] = 0
+
+  expect nest.leave_into(edit live, stack) fails :bad_magic
+  stack[832] = 'F'
+  expect nest.leave_into(edit live, stack) fails :lost_set(:counter)
+  stack[832 + 152..1216].copy_from(saved[832 + 152..1216])
+  expect nest.leave_into(edit live, stack) fails Overrun { level: 1, bytes: 4_294_967_231 }
+  stack.store_le32(1664 + 4, 64)  // This reaches the limit exactly.
+  expect nest.leave_into(edit live, stack) fails Overrun { level: 2, bytes: 1 }
+  stack.store_le32(1216 + 4, 0)
+  expect nest.leave_into(edit live, stack) fails PrivilegedChange { bits: 0x100 }
+  expect nest.depth == 3 and live == task(9, [:mask])
+  stack[832 + 17] = 0
+  expect nest.leave(stack) == task(3, [:counter])
+}
+
+test "no level leaves on a stack that ends before an outer header does" {
+  var nest = new_nest(), stack = new_stack()
+  _ = nest.enter(task(1), edit stack)
+  _ = nest.enter(task(2), edit stack)
+  expect nest.leave(stack[..each(0, 1664, 2047)]) fails :outside_stack
+  expect nest.depth == 2
+}
+
 test "each of a nest's refusals says what's wrong" {
   expect "{NestFull { max_depth: 3 }}" == "the nest is full, at depth 3"
   expect "{NoSuchLevel { level: 4 }}" == "the nest has no level 4"
+  expect "{NestEmpty {}}" == "the nest is empty"
+  expect "{NoSuchDepth { depth: -1 }}" == "the nest can't be unwound to depth -1"
+  expect "{Overrun { level: 1, bytes: 64 }}" == "level 1 overruns its limit by 64 bytes"
 }

@@ -29,7 +29,10 @@ pub type NoRoom = frame.NoRoom
 pub type Omitted = frame.Omitted
 pub type Nest = nest.Nest
 pub type NestFull = nest.NestFull
+pub type NestEmpty = nest.NestEmpty
 pub type NoSuchLevel = nest.NoSuchLevel
+pub type NoSuchDepth = nest.NoSuchDepth
+pub type Overrun = nest.Overrun
 
 // The bits of the status word that a handler can't change.
 pub const privileged_mask: u64 = processor.privileged_mask
