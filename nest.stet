@@ -1,7 +1,7 @@
 // Keeps the frames of nested interrupts apart on one stack.
 
 import ./format { Malformed }
-import ./frame { NoRoom }
+import ./frame { Frame, NoRoom }
 import ./layout { Layout, header_alignment, header_size }
 import ./processor { Model, RegisterSet }
 import ./regframe { OutsideStack, PrivilegedChange, Receipt }
@@ -124,6 +124,33 @@ fn room_to_add(plan: Layout, sets: [RegisterSet]) -> Int {
   }
 
   room
+}
+
+// Checks a level's frame, for a handler to read and edit until that level is gone. It's an ordinary
+// Frame, whose `add` knows nothing of the limit, so add sets through the nest.
+pub fn Nest.open(self, stack: [u8], level: Int) -> Frame fails NoSuchLevel | Malformed | Overrun {
+  claim never allocates
+
+  found = @find(level)
+  opened = Frame.open(@model, stack, found.receipt.header)
+  found.check_limit(stack, level)
+  opened
+}
+
+// Adds a set to a level as `Frame.add` does, with the level's limit as the floor. A failure changes
+// nothing.
+pub fn Nest.add(self, edit stack: [u8], level: Int, set: RegisterSet)
+    fails NoSuchLevel | Malformed | Overrun | NoRoom {
+  require @model.has(set)
+
+  claim never allocates
+
+  var opened = @open(stack, level)
+  found = @find(level)
+
+  // Putting back a saved set would hide its loss, and the level would resume with it reset.
+  if found.receipt.offsets[Int(set)] != 0 and not opened.has(set) { fail Malformed.lost_set(set) }
+  opened.add(edit stack, set, floor: found.limit)
 }
 
 // Removes the innermost level, and returns the registers that it resumes with. A failure changes

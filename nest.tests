@@ -1,5 +1,3 @@
-import ./frame { Frame }
-
 // The sets' sizes are matrix 64, vector 256, float 128, counter 32 and mask 16.
 const model = Model { has_float: true, has_counter: true, vector_width: 16, matrix_width: 8 }
 
@@ -35,6 +33,7 @@ test "levels are saved below one another until the nest is full, and come back i
   expect nest.leave(stack) == task(2, [:vector])
   expect nest.leave(stack) == task(1)
   expect nest.leave(stack) fails NestEmpty {}
+  expect nest.open(stack, 1) fails NoSuchLevel { level: 1 }
 }
 
 test "a level's frame is the one that save writes" (sets: [RegisterSet], slack: u8) {
@@ -93,12 +92,14 @@ test "a greatest depth that the stack can't reach costs nothing" {
   expect nest.enter(task(1), edit stack) fails NoRoom { missing: 384 }
 }
 
-test "a level that isn't there has no header or limit" {
+test "a level that isn't there has no header or limit, and can't be opened or added to" {
   var nest = new_nest(), stack = new_stack()
   _ = nest.enter(task(1), edit stack)
   level = each(Int.min_value(), -1, 0, 2, 4, Int.max_value())
   expect nest.header(level) fails NoSuchLevel(missing) and missing.level == level
   expect nest.limit(level) fails NoSuchLevel(_)
+  expect nest.open(stack, level) fails NoSuchLevel(_)
+  expect nest.add(edit stack, level, :float) fails NoSuchLevel(_)
 }
 
 test "leaving fills existing registers, and resets the sets that the level omits" {
@@ -153,10 +154,16 @@ test "an entry that's written by hand can't reach below the limit" {
   var nest = new_nest(), stack = new_stack()
   _ = nest.enter(task(1), edit stack)
   write_vectors_entry(edit stack, 1664)
+  before = stack
   expect nest.leave(stack) fails Overrun { level: 1, bytes: 256 }
+  expect nest.open(stack, 1) fails Overrun { level: 1, bytes: 256 }
+  expect nest.add(edit stack, 1, :float) fails Overrun { level: 1, bytes: 256 }
+  expect stack == before
 
   stack[1664..1668].fill(0)
   expect nest.leave(stack) fails :bad_magic
+  expect nest.open(stack, 1) fails :bad_magic
+  expect nest.add(edit stack, 1, :float) fails :bad_magic
 }
 
 test "a level resumes with its own privileged bits, and not with another level's" {
@@ -165,7 +172,7 @@ test "a level resumes with its own privileged bits, and not with another level's
   b.status = 0x200
   _ = nest.enter(a, edit stack)
   _ = nest.enter(b, edit stack)
-  frame = Frame.open(model, stack, nest.header(2))
+  frame = nest.open(stack, 2)
   frame.write_core(edit stack, :status, 0x100)
   expect nest.leave_into(edit live, stack) fails PrivilegedChange { bits: 0x300 }
   expect nest.depth == 2 and live == task(9, [:mask])
@@ -182,6 +189,7 @@ test "other damage to an outer frame doesn't stop an inner one from entering or 
   stack[1664..1668].fill(0)
   _ = nest.enter(task(2), edit stack)
   expect nest.header(2) == 1280 and nest.leave(stack) == task(2)
+  expect nest.open(stack, 1) fails :bad_magic
   expect nest.leave(stack) fails :bad_magic
   expect nest.depth == 1
 }
@@ -220,6 +228,79 @@ test "no level leaves on a stack that ends before an outer header does" {
   _ = nest.enter(task(2), edit stack)
   expect nest.leave(stack[..each(0, 1664, 2047)]) fails :outside_stack
   expect nest.depth == 2
+}
+
+test "an inner handler adds every set to an outer level, and edits it" {
+  var nest = new_nest(), stack = new_stack()
+  _ = nest.enter(task(1), edit stack, room_for: [:vector, :matrix])
+  _ = nest.enter(task(2), edit stack, lowest_used: 1300)
+  expect nest.places() == [(1664, 1344), (896, 896)]
+  before = stack
+  for set in [RegisterSet.float, :counter, :matrix, :vector, :mask] { nest.add(edit stack, 1, set) }
+  outer = nest.open(stack, 1)
+  expect outer.start() == 1344 and nest.limit(1) == 1344
+
+  value = List.filled_by(16, at => u8(at + 1))
+  outer.write(edit stack, :vector, 15, value)
+  expect stack[..1344] == before[..1344]
+
+  var expected = task(1)
+  expected.write(:vector, 15, value)
+  expect nest.leave(stack) == task(2)
+  expect nest.leave(stack) == expected
+}
+
+test "a set that no room was kept for is added only if it fits" {
+  var nest = new_nest(), stack = new_stack()
+  _ = nest.enter(task(1), edit stack)
+  _ = nest.enter(task(2), edit stack)
+  before = stack
+  expect nest.add(edit stack, 1, :vector) fails NoRoom { missing: 256 }
+  expect stack == before
+
+  nest.add(edit stack, 1, :float)
+  expect nest.open(stack, 1).has(:float)
+  expect nest.add(edit stack, 3, :float) fails NoSuchLevel { level: 3 }
+  expect nest.unwind(3) fails NoSuchDepth { depth: 3 }
+}
+
+test "the innermost level can't grow past its limit either, since its handler's data lies there" {
+  var nest = new_nest(), stack = new_stack()
+  _ = nest.enter(task(1), edit stack, room_for: [:float, :matrix])
+  expect nest.add(edit stack, 1, :vector) fails NoRoom { missing: 64 }
+}
+
+test "a level can be opened and added to while another overruns" {
+  var nest = new_nest(), stack = new_stack()
+  _ = nest.enter(task(1), edit stack)
+  _ = nest.enter(task(2), edit stack)
+  (sound, overrun) = each((1, 2), (2, 1))
+  stack.store_le32(nest.header(overrun) + 4, 16)
+  nest.add(edit stack, sound, :float)
+  expect nest.open(stack, sound).has(:float)
+}
+
+test "adding a saved set that was lost doesn't hide the loss" {
+  var nest = new_nest(), stack = new_stack()
+  _ = nest.enter(task(1, [:vector]), edit stack)
+  stack.store_le32(1664 + 4, 0)
+  stack.store_le64(1664 + 152, 0)
+  before = stack
+  expect nest.add(edit stack, 1, :vector) fails :lost_set(:vector)
+  expect stack == before
+
+  nest.add(edit stack, 1, :float)
+  expect not nest.open(stack, 1).has(:vector)
+  expect nest.leave(stack) fails :lost_set(:vector)
+}
+
+test "a Frame that a nest opened goes by the floor that it's given, and leaving notices" {
+  var nest = new_nest(), stack = new_stack()
+  _ = nest.enter(task(1), edit stack)
+  var opened = nest.open(stack, 1)
+  expect opened.add(edit stack, :vector, floor: nest.limit(1)) fails NoRoom { missing: 256 }
+  opened.add(edit stack, :vector, floor: 0)
+  expect nest.leave(stack) fails Overrun { level: 1, bytes: 256 }
 }
 
 test "each of a nest's refusals says what's wrong" {
