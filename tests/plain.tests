@@ -1,5 +1,5 @@
 // Compares the package with a slow, plain version of the format, which shares no code with it.
-import regframe { Frame, Model, RegisterSet, Registers }
+import regframe { Frame, Model, Nest, RegisterSet, Registers }
 
 data PlainSet { id: Int, width: Int, alignment: Int, initial: u8, bytes: List<u8> }
 
@@ -274,5 +274,180 @@ test "a flipped bit changes only the register that it's in, or else the frame is
     }
 
     stack[start + offset] ^= bit
+  }
+}
+
+// `status` is the one that the level was entered with. `excess` has been added by hand to the
+// overflow size in its header, which leaves it malformed.
+data PlainLevel {
+  task: Plain,
+  header: Int,
+  limit: Int,
+  status: u64,
+  kept: List<RegisterSet>,
+  excess: u8 = 0,
+}
+
+fn PlainLevel.start(self) -> Int { @header + 384 - @task.frame().size }
+
+data PlainNest { floor: Int, top: Int, stack: List<u8>, levels: List<PlainLevel> = [] }
+
+// Copies a level's frame to the stack.
+fn PlainNest.store(edit self, number: Int) {
+  level = @levels[number - 1]
+  start = level.start()
+  for at, (byte, _) in level.task.frame() { @stack[start + at] = byte }
+  @stack.store_le32(level.header + 4, u32(level.header - start + level.excess))
+}
+
+const greatest_depth = 4
+
+fn PlainNest.enter(
+  edit self,
+  edit nest: Nest,
+  edit stack: [u8],
+  steps: [Step],
+  named: [RegisterSet],
+  handler_bytes: i8?,
+) {
+  (task, plain) = run_task(nest.model, steps)
+  kept = named.filter(set => plain.sets.has(set))
+  free = @levels.last()?.limit else @top
+  lowest_used = handler_bytes.map(bytes => free - bytes)
+  below = min(@top, min(free, lowest_used else @top))
+  header = (below - 384).floor_div(64) * 64
+  var limit = (header + 384 - plain.frame().size).floor_div(64) * 64
+  for name, set in plain.sets {
+    if kept.has(name) and not plain.order.has(name) { limit -= (set.bytes.size + 63) / 64 * 64 }
+  }
+
+  if @levels.size == greatest_depth {
+    expect nest.enter(task, edit stack, kept, lowest_used) fails regframe.NestFull(_)
+  } else if below < 0 or below > stack.size {
+    expect nest.enter(task, edit stack, kept, lowest_used) fails regframe.OutsideStack(_)
+  } else if limit < @floor {
+    expect nest.enter(task, edit stack, kept, lowest_used) fails regframe.NoRoom(short)
+      and short.missing == @floor - limit
+  } else {
+    @levels.push(PlainLevel { task: plain, header, limit, status: task.status, kept })
+    @store(@levels.size)
+    expect nest.enter(task, edit stack, kept, lowest_used) == @levels.size
+  }
+}
+
+fn PlainNest.leave(edit self, edit nest: Nest, stack: [u8]) {
+  if @levels.is_empty() {
+    expect nest.leave(stack) fails regframe.NestEmpty(_)
+    return
+  }
+
+  innermost = @levels[@levels.size - 1]
+  changed = (innermost.task.core[1] ^ innermost.status) / 256 * 256
+  if innermost.excess > 0 {
+    expect nest.leave(stack) fails regframe.Malformed(_)
+  } else if @levels.find_where(level => level.start() - level.excess < level.limit) is some(at) {
+    level = @levels[at]
+    expect nest.leave(stack) fails regframe.Overrun(overrun)
+      and overrun.level == at + 1
+      and overrun.bytes == level.limit - (level.start() - level.excess)
+  } else if changed != 0 {
+    expect nest.leave(stack) fails regframe.PrivilegedChange(change) and change.bits == changed
+  } else {
+    expect innermost.task.matches(nest.leave(stack))
+    _ = @levels.pop()
+  }
+}
+
+type Change = add(RegisterSet) | poke(RegisterSet, u16, u8) | flip_status(u16) | overstate(u8)
+
+fn PlainNest.change(edit self, nest: Nest, edit stack: [u8], number: Int, change: Change) {
+  if number < 1 or number > @levels.size {
+    expect nest.open(stack, number) fails regframe.NoSuchLevel(_)
+    return
+  }
+
+  edit level = @levels[number - 1]
+  if level.excess > 0 and change is not :overstate(_) {
+    expect nest.open(stack, number) fails regframe.Malformed(_)
+    return
+  }
+
+  match change {
+    :add(name) => if level.task.sets.has(name) {
+      var grown = copy level
+      grown.task.order.push_unique(name)
+      if grown.start() >= level.limit {
+        nest.add(edit stack, number, name)
+        level = grown
+      } else {
+        expect nest.add(edit stack, number, name) fails regframe.NoRoom(short)
+          and short.missing == level.limit - grown.start()
+        expect grown.task.order.any(set => not level.kept.has(set))
+      }
+    }
+    :poke(name, pick, byte) => if level.task.order.has(name) {
+      (register, value) = level.task.sets[name].poke(pick, byte)
+      nest.open(stack, number).write(edit stack, name, register, value)
+    }
+    :flip_status(bits) => {
+      level.task.core[1] ^= bits
+      nest.open(stack, number).write_core(edit stack, :status, level.task.core[1])
+    }
+    :overstate(excess) => {
+      level.excess = excess
+      stack.store_le32(level.header + 4, u32(level.header - level.start() + excess))
+    }
+  }
+
+  @store(number)
+}
+
+type LevelNumber = Int where 0 <= it <= greatest_depth
+
+type Event =
+  | enter(List<Step>, List<RegisterSet>, i8?)
+  | change(LevelNumber, List<Change>)
+  | leave
+  | unwind(LevelNumber)
+
+// The first levels are entered at once, so that most events find several there.
+test "a nest agrees with the plain version" (
+  model: NarrowModel,
+  floor: u8,
+  top_gap: i8,
+  first_levels: List<(List<Step>, List<RegisterSet>)>,
+  events: List<Event>,
+) {
+  var stack = List.filled(2 * regframe.max_frame_size(model) + 1024, old_byte)
+  top = stack.size - 64 - top_gap
+  var nest = Nest.new(model, floor, top, greatest_depth)
+  var plain = PlainNest { floor, top, stack }
+  for (steps, named) in first_levels { plain.enter(edit nest, edit stack, steps, named, none) }
+  for event in events {
+    match event {
+      :enter(steps, named, bytes) => plain.enter(edit nest, edit stack, steps, named, bytes)
+      :change(number, changes) => for change in changes {
+        plain.change(nest, edit stack, number, change)
+      }
+      :leave => plain.leave(edit nest, stack)
+      :unwind(depth) => if depth <= plain.levels.size {
+        nest.unwind(depth)
+        plain.levels.truncate(depth)
+      } else {
+        expect nest.unwind(depth) fails regframe.NoSuchDepth(_)
+      }
+    }
+
+    expect stack == plain.stack and nest.depth == plain.levels.size
+    for at, level in plain.levels {
+      expect nest.header(at + 1) == level.header and nest.limit(at + 1) == level.limit
+    }
+  }
+
+  while not plain.levels.is_empty() {
+    depth = plain.levels.size - 1
+    plain.leave(edit nest, stack)
+    nest.unwind(depth)
+    plain.levels.truncate(depth)
   }
 }
