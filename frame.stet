@@ -330,7 +330,7 @@ pub spec fn Frame.is_open_on(self, stack: [u8]) -> Bool {
 }
 
 // Where a frame would start once an omitted set was added.
-spec fn start_with(plan: Layout, header: Int, set: RegisterSet) -> Int {
+pub spec fn start_with(plan: Layout, header: Int, set: RegisterSet) -> Int {
   start = header + plan.overflow_start
   if plan.fits_in_spare(set) { return start }
   (start - plan.model.size_of(set)).floor_div(set.alignment) * set.alignment

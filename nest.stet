@@ -11,7 +11,7 @@ import ./transfer
 must not panic
 
 // A level owns the bytes from its limit to the end of its header.
-data Level { receipt: Receipt, limit: Size }
+internal data Level { receipt: Receipt, limit: Size }
 
 // The interrupts that are in progress on a stack, as levels that count from 1, outermost first.
 // Keep it where the handlers can't reach it. It doesn't hold the stack, so give each method the
@@ -26,6 +26,22 @@ pub unique type Nest {
   // Only the first `depth` are in use. The rest are made in advance, so entering never allocates.
   levels: List<Level>,
 }
+  claim @depth <= @max_depth and @depth <= @levels.size
+
+  // The levels run out only when the depth or the room does.
+  claim @levels.size == @max_depth or @top - @floor < header_size * (@levels.size + 1)
+
+  // Each level lies between the floor and the top, and below the limit of each outer one.
+  claim every at in 0..@depth {
+    level = @levels[at]
+    level.receipt.model == @model
+      and @floor <= level.limit <= level.receipt.header
+      and level.receipt.header + header_size * (at + 1) <= @top
+  }
+
+  claim every inner in 0..@depth {
+    every outer in 0..inner { @levels[inner].end() <= @levels[outer].limit }
+  }
 
 // The nest is already at its greatest depth.
 pub data NestFull { max_depth: Size }
@@ -62,6 +78,9 @@ Overrun is Shown {
 
 // Makes an empty nest, whose frames will lie between `floor` and `top`.
 pub fn Nest.new(model: Model, floor: Size, top: Int, max_depth: Size) -> Nest {
+  claim result.model == model and result.floor == floor and result.top == top
+  claim result.max_depth == max_depth and result.depth == 0
+
   // However great `max_depth` is, each level needs room for a header.
   capacity = if top < floor { 0 } else { min(max_depth, (top - floor) / header_size) }
   unused = Level {
@@ -73,10 +92,20 @@ pub fn Nest.new(model: Model, floor: Size, top: Int, max_depth: Size) -> Nest {
 }
 
 // Where a level's header starts.
-pub fn Nest.header(self, level: Int) -> Size fails NoSuchLevel { @find(level).receipt.header }
+pub fn Nest.header(self, level: Int) -> Size fails NoSuchLevel {
+  claim succeeds == @has_level(level)
+  claim if succeeds { result == @level(level).receipt.header }
+
+  @find(level).receipt.header
+}
 
 // The lowest address that a level's frame may grow to. Its handler's own data can begin below that.
-pub fn Nest.limit(self, level: Int) -> Size fails NoSuchLevel { @find(level).limit }
+pub fn Nest.limit(self, level: Int) -> Size fails NoSuchLevel {
+  claim succeeds == @has_level(level)
+  claim if succeeds { result == @level(level).limit }
+
+  @find(level).limit
+}
 
 fn Nest.find(self, level: Int) -> Level fails NoSuchLevel {
   if level < 1 or level > @depth { fail NoSuchLevel { level } }
@@ -97,6 +126,38 @@ pub fn Nest.enter(
 
   claim never allocates
 
+  spec below = (old self).lowest_with(lowest_used)
+  spec planned = transfer.layout_for(registers)
+  spec new_header = (below - 384).floor_div(64) * 64
+  spec new_limit = lowest_needed(planned, new_header, room_for)
+
+  claim if old @depth == @max_depth {
+    fails NestFull(_)
+  } else if below < 0 or below > stack.size {
+    fails OutsideStack(outside) and outside.top == below
+  } else if new_limit < @floor {
+    fails NoRoom(short) and short.missing == @floor - new_limit
+  } else {
+    succeeds
+  }
+
+  claim if fails { stack == old stack and identical(self, old self) }
+  claim if succeeds {
+    result == @depth and @depth == old @depth + 1 and @shares_levels(old self, old @depth)
+  }
+
+  // The new level's frame is well formed and holds the registers, and nothing else is written.
+  claim if succeeds {
+    level = @level(@depth)
+    level.limit == new_limit
+      and level.receipt.header == new_header
+      and level.receipt.status == registers.status
+      and (every set: RegisterSet { level.receipt.offsets[Int(set)] == planned.slot(set).start })
+      and format.is_frame(stack, new_header, planned)
+      and format.holds(stack, new_header, planned, registers)
+      and format.differs_only_in(old stack, stack, new_header + planned.overflow_start, level.end())
+  }
+
   if @depth == @max_depth { fail NestFull { max_depth: @max_depth } }
   free = if @depth == 0 { @top } else { @levels[@depth - 1].limit }
   top = min(free, lowest_used else free)
@@ -116,6 +177,8 @@ pub fn Nest.enter(
 
 // How much room is enough to add these sets to a frame, in any order.
 fn room_to_add(plan: Layout, sets: [RegisterSet]) -> Int {
+  claim result == kept_room(plan, sets)
+
   var room = 0
   for set in RegisterSet.all {
     if sets.has(set) and not plan.has(set) {
@@ -130,6 +193,24 @@ fn room_to_add(plan: Layout, sets: [RegisterSet]) -> Int {
 // Frame, whose `add` knows nothing of the limit, so add sets through the nest.
 pub fn Nest.open(self, stack: [u8], level: Int) -> Frame fails NoSuchLevel | Malformed | Overrun {
   claim never allocates
+  claim if not @has_level(level) {
+    fails NoSuchLevel(_)
+  } else if not @level(level).is_well_formed(stack) {
+    fails Malformed(_)
+  } else if @level(level).overrun(stack) > 0 {
+    fails Overrun(overrun)
+      and overrun.level == level
+      and overrun.bytes == @level(level).overrun(stack)
+  } else {
+    succeeds
+  }
+
+  claim if succeeds {
+    result.header == @level(level).receipt.header
+      and result.model() == @model
+      and result.is_on(stack)
+      and @level(level).limit <= result.start()
+  }
 
   found = @find(level)
   opened = Frame.open(@model, stack, found.receipt.header)
@@ -144,6 +225,38 @@ pub fn Nest.add(self, edit stack: [u8], level: Int, set: RegisterSet)
   require @model.has(set)
 
   claim never allocates
+  claim if fails { stack == old stack }
+  claim if not @has_level(level) {
+    fails NoSuchLevel(_)
+  } else if not @level(level).is_well_formed(old stack) {
+    fails Malformed(_)
+  } else if @level(level).overrun(old stack) > 0 {
+    fails Overrun(overrun)
+      and overrun.level == level
+      and overrun.bytes == @level(level).overrun(old stack)
+  } else {
+    format.differs_only_in(old stack, stack, @level(level).limit, @level(level).end())
+  }
+
+  // A level that can be opened is refused only for a lost set, or if it would pass its limit.
+  claim every before: Layout {
+    if @has_level(level) and @level(level).has_frame(old stack, before) {
+      start = frame.start_with(before, @level(level).receipt.header, set)
+      if before.has(set) {
+        succeeds and stack == old stack
+      } else if @level(level).receipt.offsets[Int(set)] != 0 {
+        fails Malformed(_)
+      } else if start < @level(level).limit {
+        fails NoRoom(short) and short.missing == @level(level).limit - start
+      } else {
+        succeeds and any after: Layout {
+          after.adds_to(before, set)
+            and @level(level).has_frame(stack, after)
+            and format.holds_the_same(old stack, before, stack, after, @level(level).receipt.header)
+        }
+      }
+    }
+  }
 
   var opened = @open(stack, level)
   found = @find(level)
@@ -157,6 +270,9 @@ pub fn Nest.add(self, edit stack: [u8], level: Int, set: RegisterSet)
 // nothing.
 pub fn Nest.leave(edit self, stack: [u8]) -> Registers
     fails NestEmpty | Malformed | Overrun | PrivilegedChange {
+  claim succeeds == (old self).can_leave(stack)
+  claim if succeeds { @has_left(old self, stack, result) } else { identical(self, old self) }
+
   var restored = Registers.new(@model)
   @leave_into(edit restored, stack)
   restored
@@ -166,6 +282,27 @@ pub fn Nest.leave(edit self, stack: [u8]) -> Registers
 pub fn Nest.leave_into(edit self, edit target: Registers, stack: [u8])
     fails NestEmpty | Malformed | Overrun | PrivilegedChange {
   require target.model == @model
+
+  claim succeeds == (old self).can_leave(stack)
+  claim if succeeds {
+    @has_left(old self, stack, target)
+  } else {
+    identical(self, old self) and identical(target, old target)
+  }
+
+  // A refusal gives the first of its causes.
+  claim if fails {
+    if @depth == 0 {
+      fails NestEmpty(_)
+    } else if not regframe.is_intact(@level(@depth).receipt, stack)
+        or @level(1).end() > stack.size {
+      fails Malformed(_)
+    } else if not @keeps_limits(stack, @depth) {
+      fails Overrun(overrun) and @is_first_overrun(stack, overrun)
+    } else {
+      fails PrivilegedChange(_)
+    }
+  }
 
   if @depth == 0 { fail NestEmpty {} }
   receipt = @levels[@depth - 1].receipt
@@ -180,7 +317,20 @@ pub fn Nest.leave_into(edit self, edit target: Registers, stack: [u8])
 }
 
 fn Nest.check_limits(self, stack: [u8]) fails Malformed | Overrun {
-  for index in 0..@depth { @levels[index].check_limit(stack, index + 1) }
+  claim succeeds == @keeps_limits(stack, @depth)
+  claim if fails {
+    if @level(1).end() > stack.size {
+      fails Malformed(_)
+    } else {
+      fails Overrun(overrun) and @is_first_overrun(stack, overrun)
+    }
+  }
+
+  for index in 0..@depth {
+    invariant @keeps_limits(stack, index)
+
+    @levels[index].check_limit(stack, index + 1)
+  }
 }
 
 // This goes by the header's overflow size alone, so other damage neither hides an overrun nor
@@ -194,6 +344,109 @@ fn Level.check_limit(self, stack: [u8], number: Int) fails Malformed | Overrun {
 
 // Drops the levels that are deeper than `depth`, without restoring them.
 pub fn Nest.unwind(edit self, depth: Int) fails NoSuchDepth {
+  claim succeeds == (0 <= depth <= old @depth)
+  claim if succeeds {
+    @depth == depth and @shares_levels(old self, depth)
+  } else {
+    identical(self, old self)
+  }
+
   if depth < 0 or depth > @depth { fail NoSuchDepth { depth } }
   @depth = depth
+}
+
+// The rest of this file is only for claims.
+
+internal spec fn Nest.has_level(self, number: Int) -> Bool { 1 <= number <= @depth }
+
+internal spec fn Nest.level(self, number: Int) -> Level {
+  require @has_level(number)
+
+  @levels[number - 1]
+}
+
+// Whether two nests were made alike, and have the same first few levels.
+internal spec fn Nest.shares_levels(self, other: Nest, count: Int) -> Bool {
+  @model == other.model
+    and @floor == other.floor
+    and @top == other.top
+    and @max_depth == other.max_depth
+    and count <= @depth
+    and count <= other.depth
+    and every at in 0..count { @levels[at] == other.levels[at] }
+}
+
+// The lowest of the top, the innermost level's limit and the handler's lowest address.
+spec fn Nest.lowest_with(self, lowest_used: Int?) -> Int {
+  min(min(@top, if @depth > 0 { @level(@depth).limit } else { @top }), lowest_used else @top)
+}
+
+// A frame's start rounded down to 64, less the room for the named sets that it omits.
+internal spec fn lowest_needed(plan: Layout, header: Int, named: [RegisterSet]) -> Int {
+  (header + plan.overflow_start).floor_div(64) * 64 - kept_room(plan, named)
+}
+
+spec fn kept_room(plan: Layout, named: [RegisterSet]) -> Int {
+  kept_for(plan, named, :matrix)
+    + kept_for(plan, named, :vector)
+    + kept_for(plan, named, :float)
+    + kept_for(plan, named, :counter)
+    + kept_for(plan, named, :mask)
+}
+
+spec fn kept_for(plan: Layout, named: [RegisterSet], set: RegisterSet) -> Int {
+  if named.has(set) and not plan.has(set) { (plan.model.size_of(set) + 63) / 64 * 64 } else { 0 }
+}
+
+internal spec fn Level.end(self) -> Int { @receipt.header + 384 }
+
+spec fn Level.is_well_formed(self, stack: [u8]) -> Bool {
+  any plan: Layout {
+    plan.model == @receipt.model and format.is_frame(stack, @receipt.header, plan)
+  }
+}
+
+// Whether the level has a well-formed frame with this layout, inside its limit.
+internal spec fn Level.has_frame(self, stack: [u8], plan: Layout) -> Bool {
+  plan.model == @receipt.model
+    and format.is_frame(stack, @receipt.header, plan)
+    and @limit <= @receipt.header + plan.overflow_start
+}
+
+// How far below the limit the overflow size in the header reaches.
+internal spec fn Level.overrun(self, stack: [u8]) -> Int {
+  require @end() <= stack.size
+
+  @limit - (@receipt.header - stack.load_le32(@receipt.header + 4))
+}
+
+// Whether the first few levels have their headers in the stack, and none of them overruns.
+internal spec fn Nest.keeps_limits(self, stack: [u8], count: Int) -> Bool {
+  require count <= @depth
+
+  every at in 0..count {
+    @levels[at].end() <= stack.size and @levels[at].overrun(stack) <= 0
+  }
+}
+
+spec fn Nest.is_first_overrun(self, stack: [u8], overrun: Overrun) -> Bool {
+  @has_level(overrun.level)
+    and @keeps_limits(stack, overrun.level - 1)
+    and @level(overrun.level).end() <= stack.size
+    and 0 < overrun.bytes
+    and overrun.bytes == @level(overrun.level).overrun(stack)
+}
+
+spec fn Nest.can_leave(self, stack: [u8]) -> Bool {
+  @depth > 0
+    and regframe.is_acceptable(@level(@depth).receipt, stack)
+    and @keeps_limits(stack, @depth)
+}
+
+// Whether this is an earlier nest without its innermost level, and `task` is what that level held.
+spec fn Nest.has_left(self, before: Nest, stack: [u8], task: Registers) -> Bool {
+  @depth == before.depth - 1
+    and @shares_levels(before, @depth)
+    and regframe.is_restored(task, before.level(before.depth).receipt, stack)
+    and task.status >> 8 == before.level(before.depth).receipt.status >> 8
 }

@@ -140,6 +140,13 @@ internal inline fn write_frame(
   edit stack: [u8],
   header: Int,
 ) -> Receipt {
+  proved require 0 <= header + plan.overflow_start, header + header_size <= stack.size
+  proved require header % 64 == 0, plan.model == registers.model, plan.is_unpadded()
+  proved require every set: RegisterSet { plan.has(set) == not registers.is_initial(set) }
+
+  claim format.is_frame(stack, header, plan) and format.holds(stack, header, plan, registers)
+  claim format.differs_only_in(old stack, stack, header + plan.overflow_start, header + header_size)
+
   start = header + plan.overflow_start
   transfer.write_directory(edit stack, header, plan)
   transfer.write_core(edit stack, header, registers)
@@ -189,7 +196,7 @@ pub fn restore_into(edit target: Registers, receipt: Receipt, stack: [u8])
 // The rest of this file is only for claims.
 
 // Whether there's a frame where the receipt says, and it still has the sets that were saved.
-spec fn is_intact(receipt: Receipt, stack: [u8]) -> Bool {
+internal spec fn is_intact(receipt: Receipt, stack: [u8]) -> Bool {
   any plan: Layout {
     plan.model == receipt.model
       and format.is_frame(stack, receipt.header, plan)
@@ -198,7 +205,7 @@ spec fn is_intact(receipt: Receipt, stack: [u8]) -> Bool {
 }
 
 // Whether the frame is intact, and has the privileged bits that the task had.
-spec fn is_acceptable(receipt: Receipt, stack: [u8]) -> Bool {
+internal spec fn is_acceptable(receipt: Receipt, stack: [u8]) -> Bool {
   any plan: Layout {
     plan.model == receipt.model
       and format.is_frame(stack, receipt.header, plan)
@@ -208,7 +215,7 @@ spec fn is_acceptable(receipt: Receipt, stack: [u8]) -> Bool {
 }
 
 // Whether these are the registers that the frame holds.
-spec fn is_restored(task: Registers, receipt: Receipt, stack: [u8]) -> Bool {
+internal spec fn is_restored(task: Registers, receipt: Receipt, stack: [u8]) -> Bool {
   every plan: Layout {
     if plan.model == receipt.model and format.is_frame(stack, receipt.header, plan) {
       format.holds(stack, receipt.header, plan, task)
