@@ -398,6 +398,37 @@ spec fn kept_for(plan: Layout, named: [RegisterSet], set: RegisterSet) -> Int {
   if named.has(set) and not plan.has(set) { (plan.model.size_of(set) + 63) / 64 * 64 } else { 0 }
 }
 
+internal proof fn a_named_set_fits(
+  plan: Layout,
+  header: Int,
+  named: [RegisterSet],
+  set: RegisterSet,
+) {
+  require named.has(set)
+
+  claim plan.has(set) or lowest_needed(plan, header, named) <= frame.start_with(plan, header, set)
+
+  prove kept_for(plan, named, set) <= kept_room(plan, named) by { cases set }
+}
+
+// Adding a named set takes no more than the room that was kept for it.
+internal proof fn adding_takes_only_its_room(
+  before: Layout,
+  after: Layout,
+  header: Int,
+  named: [RegisterSet],
+  set: RegisterSet,
+) {
+  require after.adds_to(before, set), named.has(set), header % 64 == 0
+
+  claim lowest_needed(before, header, named) <= lowest_needed(after, header, named)
+
+  room = (before.model.size_of(set) + 63) / 64 * 64
+  prove kept_room(after, named) == kept_room(before, named) - room by { cases set }
+  prove (header + after.overflow_start).floor_div(64) * 64
+    >= (header + before.overflow_start).floor_div(64) * 64 - room
+}
+
 internal spec fn Level.end(self) -> Int { @receipt.header + 384 }
 
 spec fn Level.is_well_formed(self, stack: [u8]) -> Bool {
