@@ -258,12 +258,28 @@ pub fn Nest.add(self, edit stack: [u8], level: Int, set: RegisterSet)
     }
   }
 
+  // It changes no register.
+  claim every task: Registers {
+    if @has_level(level) and @level(level).holds(old stack, task) {
+      @level(level).holds(stack, task)
+    }
+  }
+
   var opened = @open(stack, level)
+  spec unchanged = opened
+  prove every task: Registers {
+    if @level(level).holds(stack, task) {
+      opened.holds(stack, task) and opened.keeps(@level(level).receipt.offsets)
+    }
+  }
+
   found = @find(level)
 
   // Putting back a saved set would hide its loss, and the level would resume with it reset.
   if found.receipt.offsets[Int(set)] != 0 and not opened.has(set) { fail Malformed.lost_set(set) }
   opened.add(edit stack, set, floor: found.limit)
+  prove found.limit <= opened.start()
+  prove if unchanged.keeps(found.receipt.offsets) { opened.keeps(found.receipt.offsets) }
 }
 
 // Removes the innermost level, and returns the registers that it resumes with. A failure changes
@@ -442,6 +458,18 @@ internal spec fn Level.has_frame(self, stack: [u8], plan: Layout) -> Bool {
   plan.model == @receipt.model
     and format.is_frame(stack, @receipt.header, plan)
     and @limit <= @receipt.header + plan.overflow_start
+}
+
+// Whether it also has each set that was saved.
+internal spec fn Level.is_sound(self, stack: [u8], plan: Layout) -> Bool {
+  @has_frame(stack, plan) and plan.keeps(@receipt.offsets)
+}
+
+// Whether the level is sound, and has exactly these registers in it.
+internal spec fn Level.holds(self, stack: [u8], task: Registers) -> Bool {
+  any plan: Layout {
+    @is_sound(stack, plan) and format.holds(stack, @receipt.header, plan, task)
+  }
 }
 
 // How far below the limit the overflow size in the header reaches.
