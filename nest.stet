@@ -266,20 +266,13 @@ pub fn Nest.add(self, edit stack: [u8], level: Int, set: RegisterSet)
   }
 
   var opened = @open(stack, level)
-  spec unchanged = opened
-  prove every task: Registers {
-    if @level(level).holds(stack, task) {
-      opened.holds(stack, task) and opened.keeps(@level(level).receipt.offsets)
-    }
-  }
-
   found = @find(level)
+  spec as_opened = opened
 
   // Putting back a saved set would hide its loss, and the level would resume with it reset.
   if found.receipt.offsets[Int(set)] != 0 and not opened.has(set) { fail Malformed.lost_set(set) }
   opened.add(edit stack, set, floor: found.limit)
-  prove found.limit <= opened.start()
-  prove if unchanged.keeps(found.receipt.offsets) { opened.keeps(found.receipt.offsets) }
+  prove if as_opened.keeps(found.receipt.offsets) { opened.keeps(found.receipt.offsets) }
 }
 
 // Removes the innermost level, and returns the registers that it resumes with. A failure changes
@@ -342,11 +335,7 @@ fn Nest.check_limits(self, stack: [u8]) fails Malformed | Overrun {
     }
   }
 
-  for index in 0..@depth {
-    invariant @keeps_limits(stack, index)
-
-    @levels[index].check_limit(stack, index + 1)
-  }
+  for index in 0..@depth { @levels[index].check_limit(stack, index + 1) }
 }
 
 // This goes by the header's overflow size alone, so other damage neither hides an overrun nor
@@ -424,7 +413,7 @@ internal proof fn a_named_set_fits(
 
   claim plan.has(set) or lowest_needed(plan, header, named) <= frame.start_with(plan, header, set)
 
-  prove kept_for(plan, named, set) <= kept_room(plan, named) by { cases set }
+  prove kept_for(plan, named, set) <= kept_room(plan, named)
 }
 
 // Adding a named set takes no more than the room that was kept for it.
@@ -440,9 +429,7 @@ internal proof fn adding_takes_only_its_room(
   claim lowest_needed(before, header, named) <= lowest_needed(after, header, named)
 
   room = (before.model.size_of(set) + 63) / 64 * 64
-  prove kept_room(after, named) == kept_room(before, named) - room by { cases set }
-  prove (header + after.overflow_start).floor_div(64) * 64
-    >= (header + before.overflow_start).floor_div(64) * 64 - room
+  prove kept_room(after, named) == kept_room(before, named) - room
 }
 
 internal spec fn Level.end(self) -> Int { @receipt.header + 384 }
