@@ -39,12 +39,6 @@ SPEC.md is a brief, so these were decided here. README.md has the processor and 
 - `read` doesn't report damage that was done after the `Frame` was opened. `add` and `restore` do, and so does a `write` to a set that the `Frame` doesn't know of.
 - `Frame.open` and `Frame.add` have no receipt, so they never report `lost_set`.
 - A receipt can be used more than once, and its `start` isn't updated when a set is added.
-- A nest saves a frame below the lowest of its top, its innermost level's limit, and the lowest address that the running handler uses. What's on the stack makes no difference.
-- A level's limit is its start rounded down to 64, less the size, rounded up to 64, of each omitted set that it keeps room for. It never changes.
-- Entering is refused, in this order, if the nest is full, if that address is outside the stack, or if the limit would be under the floor.
-- Opening a level or adding to it is refused if it's malformed or, failing that, overruns its own limit. A set that no room was kept for is added if it fits.
-- Leaving is refused, in this order, if the nest is empty, if the innermost frame is malformed or has lost a saved set, if any level overruns its limit, or if the frame changes its own level's privileged bits. The outermost overrun is the one that's named. Other damage to an outer frame doesn't matter.
-- Unwinding drops the deeper levels, and restores and writes nothing.
 - A nest whose floor is above its top, or whose greatest depth is 0, can be made, and refuses every entry.
 
 ### Decided by the owner

@@ -1,5 +1,5 @@
 # regframe
-Saves an interrupted task's registers in a compact frame on its stack, with only the register sets that are in use. A handler can read and edit them where they lie, and add a set that was omitted. Restoring checks the whole frame first. It's for a kernel or an emulator of the invented processor below.
+Saves an interrupted task's registers in a compact frame on its stack, with only the register sets that are in use. A handler can read and edit them where they lie, and add a set that was omitted. Restoring checks the whole frame first. A nest keeps the frames of nested interrupts apart. It's for a kernel or an emulator of the invented processor below.
 
 Add it to a project with `stet add PATH_TO_THIS_FOLDER cpu/regframe`.
 
@@ -40,7 +40,56 @@ demo/main.stet goes further, with two frames that are refused. Build it with `st
 | `frame.add(edit stack, set, floor)` | Adds an omitted set in its initial state, growing the frame no lower than `floor`. Fails with `NoRoom` or `Malformed`. |
 | `max_frame_size(model)` | Says how much stack is enough for any frame. |
 
-An address is an index into `stack`, so that slice should start at a multiple of 64. A handler that runs on the same stack has to keep its own data below `floor`, and a nested frame has to go there too. `receipt.start` is too high for one once a set has been added below it. Naming a register that the model lacks, or giving a value of the wrong width, is the caller's mistake and panics. `model.count_of(set)` and `model.width_of(set)` say what's there.
+An address is an index into `stack`, so that slice should start at a multiple of 64. A handler that runs on the same stack has to keep its own data below `floor`. If handlers can be interrupted, use a nest, since `receipt.start` is too high for a nested frame once a set has been added below it. Naming a register that the model lacks, or giving a value of the wrong width, is the caller's mistake and panics. `model.count_of(set)` and `model.width_of(set)` say what's there.
+
+## Nesting interrupts
+A `Nest` saves each interrupt as a *level*, counting from 1, outermost first. The kernel keeps it out of the handlers' reach, and it can't be copied. Each level has a *limit*, which is the lowest address that its frame may grow to. Its handler's data and any inner level lie below that.
+
+```stet
+import cpu/regframe { Model, Nest, Registers }
+
+fn main() {
+  model = Model { has_float: true, vector_width: 16 }
+  var live = Registers.new(model), stack = List.filled(2048, u8(0))
+  var nest = Nest.new(model, floor: 256, top: stack.size, max_depth: 3)
+
+  // A task is interrupted. It hasn't used its vectors, but a handler may need to give it some.
+  live.pc = 0x1000
+  outer = nest.enter(live, edit stack, room_for: [:vector])
+
+  // Its handler keeps 100 bytes of its own below that level's limit, and is interrupted too.
+  live.pc = 0x2000
+  _ = nest.enter(live, edit stack, lowest_used: nest.limit(outer) - 100)
+
+  // The inner handler edits the task's frame. Sets are added through the nest, and not the Frame.
+  nest.add(edit stack, outer, :vector)
+  nest.open(stack, outer).write(edit stack, :vector, 0, "sixteen bytes...")
+
+  // The first handler resumes, and then the task.
+  nest.leave_into(edit live, stack)
+  Console.print("0x{live.pc.hex(4)}")  // 0x2000
+  nest.leave_into(edit live, stack)
+  vector = live.read(:vector, 0).utf8_lossy()
+  Console.print("0x{live.pc.hex(4)} {vector}")  // 0x1000 sixteen bytes...
+}
+```
+
+That's demo/nesting.stet. Run it with `stet run demo/nesting.stet`.
+
+| Call | What it does | Why it's refused, in order |
+|-|-|-|
+| `Nest.new(model, floor, top, max_depth)` | Makes an empty nest, with all the memory that it will need. | |
+| `nest.depth`, `header(level)`, `limit(level)` | Say how many levels there are, and where one lies. | `NoSuchLevel` |
+| `enter(task, edit stack, room_for, lowest_used)` | Saves a new innermost level, and returns its number. The last two arguments are optional. | `NestFull`, `OutsideStack`, `NoRoom` |
+| `open(stack, level)` | Returns a `Frame` for any level. | `NoSuchLevel`, `Malformed`, `Overrun` |
+| `add(edit stack, level, set)` | Adds a set, with the level's limit as the floor. A set that no room was kept for is added if it fits. | As for `open`, then `lost_set` if that set was saved and is gone, then `NoRoom` |
+| `leave(stack)`, `leave_into(edit task, stack)` | Restore the innermost level, and remove it. | `NestEmpty`, `Malformed` (or `lost_set`), `Overrun`, `PrivilegedChange` |
+| `unwind(depth)` | Drops the deeper levels. It restores and writes nothing. | `NoSuchDepth` |
+
+- A frame is saved below the lowest of the nest's top, the innermost level's limit, and `lowest_used`, which is the lowest address that the running handler uses. What's on the stack makes no difference.
+- Its limit is its start rounded down to 64, less the size, rounded up to 64, of each set in `room_for` that it omits. A set that's named twice counts once. The limit never changes, and entering is refused if it would be under the floor.
+- A level *overruns* if its header gives an overflow size that reaches below its limit. `open` and `add` check their own level. Leaving checks them all, so its time grows with the depth, and it names the outermost. Other damage to an outer frame doesn't stop an inner one from leaving.
+- `open` gives an ordinary `Frame`. Its own `add` goes by the floor that it's given, so add sets through the nest. Stop using it when its level is left or dropped.
 
 ## The processor
 Every model has `pc`, `status` and 16 general registers, of 64 bits each. The low byte of `status` is the task's own, and the other 56 bits are privileged. A `Model` says which of these sets it has as well.
@@ -86,20 +135,31 @@ A frame that has lost a set can still be well formed. So the receipt says where 
 - The sets' sizes, their places and what counts as well formed match the two tables above. documented.stet and older_header.stet state those in numbers of their own.
 - No bytes on the stack can cause a panic. `save`, `Frame.open`, `read` and `add` never allocate, in a native build.
 
+These are proved of a nest. Its calls include a write to a level that it has just opened.
+- Whatever is on the stack, no call changes another level's bytes, or any outside the floor and the top. None moves a level or panics, and if no level overran before a call, none does after it.
+- Whatever calls are made before it's left, a level comes back with exactly its registers and the edits made to them, unless one changed a privileged bit or an outer level had already overrun. Leaving removes just the innermost level, and unwinding just the deeper ones, so none comes back twice.
+- If only sets that room was kept for are added to a level, each is added, in any order and at any depth.
+- Whatever is on the stack, no level resumes with other privileged bits than it was entered with, or while any level overruns its limit.
+- A level's header and limit are where the rules above put them. Each call succeeds exactly when none of the causes in its row applies, and a refusal leaves the nest, the stack and the registers as they were.
+- `enter`, `open`, `add` and `leave_into` report the first cause, and `NoRoom` and `Overrun` give exact numbers.
+- `enter`, `open` and `add` never allocate, in a native build.
+
 ### Where the proofs stop
 - What a `Frame` reads and writes is proved while its frame is still well formed, and has only had registers edited and sets added. If the frame is damaged or another is saved over it, open it again. Only `Frame.open`, `add` and restoring always check for damage.
 - `has`, `start` and `address_of` go by the sets that were there when that `Frame` was opened, or when its `add` last succeeded. If another `Frame` may have added one since, open it again.
 - The caller has to keep the receipt from the handler, give a `floor` above its own data and any nested frame, and start `stack` at a multiple of 64. Nothing checks those.
-- Restoring has no floor. A handler that writes an entry by hand can make its set out of the bytes below the frame, so `stack` should hold nothing there that the task mustn't see.
+- The caller has to keep a nest from the handlers, always give it the same stack, and say where a running handler's data ends. That a level comes back exactly, and that its room is there, is proved while the stack's frames are only changed through the nest. A `Frame`'s own `add` isn't a call of the nest's, and nor is a write through a `Frame` whose level has since overrun or gone.
+- Only a nest gives restoring a floor. With `restore`, a handler that writes an entry by hand can make its set out of the bytes below the frame, so `stack` should hold nothing there that the task mustn't see.
 - Damage to a register's bytes can't be told from an edit. Nor can damage to the entry of a set that a handler added, if it leaves a well-formed frame, since the receipt doesn't know of that set. NOTES.md has examples.
 
 ### Checked at run time
-A call panics if it names a register that the model lacks, adds a set that it lacks, or gives a value of the wrong width. So does a `Frame`'s read or write on a stack that ends before the frame does, and `restore_into` with registers of another model.
+A call panics if it names a register that the model lacks, adds or keeps room for a set that it lacks, or gives a value of the wrong width. So does a `Frame`'s read or write on a stack that ends before the frame does, and `restore_into`, `enter` or `leave_into` with registers of another model.
 
 ### Only tested
 - Which kind of `Malformed` a refusal gives, the bits in a `PrivilegedChange`, and the words of each message.
+- That `leave` reports the same cause as `leave_into`, which it calls.
 
-The tests also compare the package with hand-worked frames, and with a separate plain version of the format, under one handler and under two that take turns. They flip each bit of three frames, and a script runs every model with every choice of sets.
+The tests also compare the package with hand-worked frames, and with a separate plain version of the format, under one handler, under two that take turns, and in a nest. They flip each bit of three frames. One script runs every model with every choice of sets, and another fills nests that are up to 10,000 levels deep.
 
 ## Speed
 These are from bench/main.stet, for the largest model on one x86-64 server. A plain copy of all its sets took 1,400 ns there.
