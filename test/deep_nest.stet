@@ -22,6 +22,7 @@ fn edit_for(model: Model, set: RegisterSet, level: Int) -> List<u8> {
 
 fn enter_all(edit nest: Nest, edit stack: [u8], sets: [RegisterSet]) {
   for level in 1..=nest.max_depth {
+    // allow(slow-guard): it checks at most five sets.
     _ = nest.enter(task_at(nest.model, sets, level), edit stack, room_for: sets)
   }
 }
