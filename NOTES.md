@@ -2,13 +2,11 @@
 
 ## Open questions about the spec
 SPEC.md is a brief, so these were decided here. README.md has the processor and the format.
+- **What if named sets each fit in the spare area, but not all together?** The ticket that stopped keeping room for such sets would keep none, and the last to be added could then be refused, against rule 14. Matrix (64 bytes), float (128) and counter (32) are an example. So if some order of adding them would push one out, even by padding, every named set that's omitted lowers the limit, as it did before that ticket. The alternative is to keep only what the worst order needs, which is 128 bytes there and not 256, but takes a rule that's harder to work out by hand.
 - **Which processor?** The spec names no registers. The five optional sets, their sizes, their initial states and the privileged bits are all invented here.
 - **Where does an added set go?** The overflow area lies below the header and grows down, as the stack does, so nothing that's in the frame moves. The handler says how far down the stack is free.
 - **Privileged bits are compared with what?** With their value when the task was interrupted. That's in a receipt that the caller keeps, since a handler can rewrite anything in the frame.
 - **Is a frame with stray bytes malformed?** Yes. Padding and unused space have to be zero, so that a lost directory entry is noticed and doesn't silently reset a set.
-- **Does a nest open a level that has lost a saved set?** Yes, and it adds other sets to it, since only leaving is said to refuse that. But adding the lost set itself is refused with `lost_set`. It could land where it was saved, and the level would then come back with that set silently reset, against rule 13. The alternative is to refuse to open or add to such a level at all.
-- **Is a `Frame` that a nest opened bound by the level's limit?** No, it's an ordinary `Frame`, since those calls stay as they are. Its `add` goes by the floor that it's given, and an overrun is noticed on leaving. It mustn't be used once its level is gone. The alternative is a second kind of frame, whose every call is given the nest.
-- **What if leaving is given a stack that ends before an outer level's header does?** It's refused with `outside_stack`, since that level can't be checked for an overrun.
 
 ## Rules that must always hold
 1. If my handler edits nothing, my task gets every register back exactly.
@@ -27,6 +25,8 @@ SPEC.md is a brief, so these were decided here. README.md has the processor and 
 14. If I add only sets that I kept room for, in any order and at any depth, there's always room.
 15. No level resumes with other privileged bits, or while any level overruns its limit.
 16. A call that a nest refuses leaves the nest, the stack and the registers as they were. A level or depth that isn't there is refused, and doesn't panic.
+17. Below its frame's start, rounded down to 64, a level takes no more of my stack than the sizes of the named sets that it omits, each rounded up to 64. One that names no set takes nothing there.
+18. Keeping room changes neither a frame's bytes nor where in it a saved or added set goes.
 
 ## Other rules
 - A handler's write to a privileged bit is let into the frame, and is refused only when the frame is restored.
@@ -40,9 +40,14 @@ SPEC.md is a brief, so these were decided here. README.md has the processor and 
 - `Frame.open` and `Frame.add` have no receipt, so they never report `lost_set`.
 - A receipt can be used more than once, and its `start` isn't updated when a set is added.
 - A nest whose floor is above its top, or whose greatest depth is 0, can be made, and refuses every entry.
+- A named set that fits in what the saved sets have left of the spare area doesn't lower its level's limit, unless the other named sets could push it out.
+- A set that wasn't named can take the place that a named one would have had, in the spare area too. The named one may then be refused.
 
 ### Decided by the owner
 - A handler can't drop a set that was saved. The frame is refused, even if it's otherwise well formed, since damage looks just the same. To reset a set, a handler writes its initial values.
 - The format doesn't guard an added set's entry, so damage to it goes unnoticed if it leaves a well-formed frame. If the last entry is lost, and was for all-zero masks in the spare area, they come back with all bits set. And where two sets have the same size, one flipped bit can turn the added one into the other.
 - `has`, `start` and `address_of` don't look at the stack, and report a frame as that `Frame` last knew it. A frame that's saved by hand at such a start can overwrite an added set, so nested frames belong in a nest.
 - Only a nest gives restoring a floor. With `restore`, a hand-written entry can put the bytes that lie below the frame in the task's registers.
+- A level that has lost a saved set can be opened and added to, but adding that set back is refused with `lost_set`. It could land where it was saved, and the level would then come back with that set silently reset, against rule 13.
+- Opening a level gives an ordinary `Frame`, which isn't bound by the limit. Its `add` goes by the floor that it's given, and an overrun is noticed on leaving. It mustn't be used once its level is gone.
+- Leaving is refused with `outside_stack` if the stack ends before an outer level's header does, since that level can't be checked for an overrun.
