@@ -113,8 +113,8 @@ fn Nest.find(self, level: Int) -> Level fails NoSuchLevel {
 }
 
 // Saves the registers as a new innermost level, and returns its number. The sets in `room_for` can
-// always be added to it later. If the running handler has data on this stack, `lowest_used` is that
-// data's lowest address. A failure changes nothing.
+// be added to it later in any order, so long as no other set is. If the running handler has data on
+// this stack, `lowest_used` is that data's lowest address. A failure changes nothing.
 pub fn Nest.enter(
   edit self,
   registers: Registers,
@@ -175,18 +175,28 @@ pub fn Nest.enter(
   @depth
 }
 
-// How much room is enough to add these sets to a frame, in any order.
+// How much room below a frame is enough to add these sets to it, in any order. A small set, which
+// is one that fits in the spare area, needs none unless the other small ones could push it out.
 fn room_to_add(plan: Layout, sets: [RegisterSet]) -> Int {
   claim result == kept_room(plan, sets)
 
-  var room = 0
+  spare = plan.spare_start - layout.spare_offset
+  var large_room = 0, small_room = 0, small_size = 0, may_be_padded = false
   for set in RegisterSet.all {
-    if sets.has(set) and not plan.has(set) {
-      room += plan.model.size_of(set).round_up(header_alignment)
+    if not sets.has(set) or plan.has(set) { continue }
+    size = plan.model.size_of(set)
+    if size > spare {
+      large_room += size.round_up(header_alignment)
+    } else {
+      small_room += size.round_up(header_alignment)
+      small_size += size
+      if set.alignment == header_alignment { may_be_padded = true }
     }
   }
 
-  room
+  // A set that's aligned to 64 wastes what the one before it left of its last 64 bytes.
+  spare_needed = if may_be_padded { small_room } else { small_size }
+  if spare_needed <= spare { large_room } else { large_room + small_room }
 }
 
 // Checks a level's frame, for a handler to read and edit until that level is gone. It's an ordinary
@@ -386,7 +396,7 @@ spec fn Nest.lowest_with(self, lowest_used: Int?) -> Int {
   min(min(@top, if @depth > 0 { @level(@depth).limit } else { @top }), lowest_used else @top)
 }
 
-// A frame's start rounded down to 64, less the room for the named sets that it omits.
+// A frame's start rounded down to 64, less the room that's kept for the named sets.
 internal spec fn lowest_needed(plan: Layout, header: Int, named: [RegisterSet]) -> Int {
   (header + plan.overflow_start).floor_div(64) * 64 - kept_room(plan, named)
 }
@@ -400,7 +410,36 @@ spec fn kept_room(plan: Layout, named: [RegisterSet]) -> Int {
 }
 
 spec fn kept_for(plan: Layout, named: [RegisterSet], set: RegisterSet) -> Int {
+  if is_small(plan, named, set) and small_sets_fit(plan, named) {
+    0
+  } else {
+    most_for(plan, named, set)
+  }
+}
+
+// A set's size rounded up to 64, if it's named and omitted.
+spec fn most_for(plan: Layout, named: [RegisterSet], set: RegisterSet) -> Int {
   if named.has(set) and not plan.has(set) { (plan.model.size_of(set) + 63) / 64 * 64 } else { 0 }
+}
+
+// Whether a set is named and omitted, and would go in the spare area if it were added next.
+spec fn is_small(plan: Layout, named: [RegisterSet], set: RegisterSet) -> Bool {
+  named.has(set) and not plan.has(set) and plan.fits_in_spare(set)
+}
+
+// Whether the spare area has room for all of those at once. The vectors are never among them.
+spec fn small_sets_fit(plan: Layout, named: [RegisterSet]) -> Bool {
+  spare_for(plan, named, :matrix)
+      + spare_for(plan, named, :float)
+      + spare_for(plan, named, :counter)
+      + spare_for(plan, named, :mask)
+    <= plan.spare_start - 192
+}
+
+// A small set's size, which is rounded up to 64 if the matrix is small too.
+spec fn spare_for(plan: Layout, named: [RegisterSet], set: RegisterSet) -> Int {
+  if not is_small(plan, named, set) { return 0 }
+  if is_small(plan, named, :matrix) { most_for(plan, named, set) } else { plan.model.size_of(set) }
 }
 
 internal proof fn a_named_set_fits(
@@ -428,8 +467,7 @@ internal proof fn adding_takes_only_its_room(
 
   claim lowest_needed(before, header, named) <= lowest_needed(after, header, named)
 
-  room = (before.model.size_of(set) + 63) / 64 * 64
-  prove kept_room(after, named) == kept_room(before, named) - room
+  prove kept_room(after, named) <= kept_room(before, named) - kept_for(before, named, set)
 }
 
 internal spec fn Level.end(self) -> Int { @receipt.header + 384 }

@@ -5,6 +5,8 @@ fn new_stack() -> List<u8> { List.filled(2048, u8(0xaa)) }
 
 fn new_nest() -> Nest { Nest.new(model, floor: 256, top: 2048, max_depth: 3) }
 
+fn roomy_nest() -> Nest { Nest.new(model, floor: 0, top: 2048, max_depth: 8) }
+
 // A task that has filled each of these sets.
 fn task(pc: u8, sets: [RegisterSet] = []) -> Registers {
   var registers = Registers.new(model)
@@ -48,7 +50,7 @@ test "a level goes below the lowest of the top, the last limit and the handler's
   _ = nest.enter(task(1), edit stack, room_for: [:vector, :matrix], lowest_used: Int.max_value())
   _ = nest.enter(task(2), edit stack, lowest_used: 1300)
   _ = nest.enter(task(3), edit stack, lowest_used: 1300)
-  expect nest.places() == [(1664, 1344), (896, 896), (512, 512)]
+  expect nest.places() == [(1664, 1408), (896, 896), (512, 512)]
 }
 
 // The frame starts at 1632. The counters are in it already, so room is kept only for the masks.
@@ -63,6 +65,95 @@ test "room is kept once for each named set that's omitted, and has to be above t
   nest = Nest.new(model, floor: 1536, top: 2048, max_depth: 3)
   _ = nest.enter(a, edit stack, room_for: named)
   expect nest.places() == [(1664, 1536)]
+}
+
+test "five levels that keep room for float and counter fit in 2,048 bytes" {
+  var nest = roomy_nest(), stack = new_stack()
+  for _ in 0..5 {
+    _ = nest.enter(task(1), edit stack, room_for: [:float, :counter])
+  }
+
+  expect nest.places() == [(1664, 1664), (1280, 1280), (896, 896), (512, 512), (128, 128)]
+  expect nest.enter(task(1), edit stack, room_for: [:float, :counter]) fails NoRoom { missing: 256 }
+
+  for level in 1..=5 {
+    nest.add(edit stack, level, :counter)
+    nest.add(edit stack, level, :float)
+  }
+
+  expect stack[..128] == new_stack()[..128]
+  for _ in 0..5 { expect nest.leave(stack) == task(1) }
+}
+
+test "room is kept for a large set, and not for a small one beside it" {
+  var nest = roomy_nest(), stack = new_stack()
+  _ = nest.enter(task(1), edit stack, room_for: [:vector, :mask])
+  _ = nest.enter(task(2), edit stack)
+  expect nest.places() == [(1664, 1408), (1024, 1024)]
+  nest.add(edit stack, 1, :mask)
+  nest.add(edit stack, 1, :vector)
+  outer = nest.open(stack, 1)
+  expect outer.start() == 1408
+  outer.write(edit stack, :mask, 7, [1, 2])
+
+  var expected = task(1)
+  expected.write(:mask, 7, [1, 2])
+  expect nest.leave(stack) == task(2)
+  expect nest.leave(stack) == expected
+}
+
+test "room is kept for a small set if the saved ones fill the spare area" {
+  var nest = roomy_nest(), stack = new_stack()
+  _ = nest.enter(task(1, [:matrix, :float]), edit stack, room_for: [:counter])
+  expect nest.places() == [(1664, 1600)]
+  nest.add(edit stack, 1, :counter)
+  expect nest.open(stack, 1).start() == 1632
+}
+
+test "no room is kept for a set that just fits in what the saved ones have left" {
+  var nest = roomy_nest(), stack = new_stack()
+  _ = nest.enter(task(1, [:float]), edit stack, room_for: [:matrix])
+  expect nest.places() == [(1664, 1664)]
+  nest.add(edit stack, 1, :matrix)
+  expect nest.open(stack, 1).address_of(:matrix, 0) == 1856
+
+  nest.unwind(0)
+  _ = nest.enter(task(1, [:float, :counter]), edit stack, room_for: [:matrix])
+  expect nest.places() == [(1664, 1600)]
+  nest.add(edit stack, 1, :matrix)
+  expect nest.open(stack, 1).address_of(:matrix, 0) == 1600
+}
+
+test "a small set that's named twice needs no room, and the floor and an overrun go by that" {
+  var nest = Nest.new(model, floor: 1665, top: 2048, max_depth: 8), stack = new_stack()
+  expect nest.enter(task(1), edit stack, room_for: [:float, :float]) fails NoRoom { missing: 1 }
+  expect nest.depth == 0 and stack == new_stack()
+
+  nest = Nest.new(model, floor: 1664, top: 2048, max_depth: 8)
+  _ = nest.enter(task(1), edit stack, room_for: [:float, :float])
+  expect nest.places() == [(1664, 1664)]
+  var opened = Frame.open(model, stack, 1664)
+  opened.add(edit stack, :vector, floor: 0)
+  expect nest.leave(stack) fails Overrun { level: 1, bytes: 256 }
+}
+
+// Together they take 224 bytes, so whichever is added last goes below the header.
+test "room is still kept for small sets that don't all fit in the spare area" {
+  var nest = roomy_nest(), stack = new_stack()
+  _ = nest.enter(task(1), edit stack, room_for: [:matrix, :float, :counter])
+  expect nest.places() == [(1664, 1408)]
+  for set in [RegisterSet.matrix, :counter, :float] { nest.add(edit stack, 1, set) }
+  expect nest.open(stack, 1).start() == 1536
+}
+
+// These take 176 bytes, but a matrix that's added after the masks is padded by 48.
+test "room is still kept for small sets if padding could push one out" {
+  wide = Model { ..model, vector_width: 80 }
+  var nest = Nest.new(wide, floor: 0, top: 2048, max_depth: 8), stack = new_stack()
+  _ = nest.enter(Registers.new(wide), edit stack, room_for: [:matrix, :counter, :mask])
+  expect nest.places() == [(1664, 1408)]
+  for set in [RegisterSet.mask, :matrix, :counter] { nest.add(edit stack, 1, set) }
+  expect nest.open(stack, 1).start() == 1632
 }
 
 test "entering is refused for a full nest, then for an address outside the stack, then for room" {
@@ -197,7 +288,7 @@ test "other damage to an outer frame doesn't stop an inner one from entering or 
 // Each fault is mended in turn, which shows the next.
 test "leaving reports damage, then a lost set, then the outermost overrun, then privileged bits" {
   var nest = new_nest(), stack = new_stack(), live = task(9, [:mask])
-  _ = nest.enter(task(1), edit stack, room_for: [:mask])
+  _ = nest.enter(task(1, [:matrix, :float]), edit stack, room_for: [:mask])
   _ = nest.enter(task(2), edit stack)
   _ = nest.enter(task(3, [:counter]), edit stack)
   expect nest.places() == [(1664, 1600), (1216, 1216), (832, 832)]
@@ -230,22 +321,24 @@ test "no level leaves on a stack that ends before an outer header does" {
   expect nest.depth == 2
 }
 
-test "an inner handler adds every set to an outer level, and edits it" {
-  var nest = new_nest(), stack = new_stack()
+test "an inner handler adds sets to an outer level, where unnamed ones can crowd out a named one" {
+  var nest = roomy_nest(), stack = new_stack()
   _ = nest.enter(task(1), edit stack, room_for: [:vector, :matrix])
   _ = nest.enter(task(2), edit stack, lowest_used: 1300)
-  expect nest.places() == [(1664, 1344), (896, 896)]
+  expect nest.places() == [(1664, 1408), (896, 896)]
   before = stack
-  for set in [RegisterSet.float, :counter, :matrix, :vector, :mask] { nest.add(edit stack, 1, set) }
+  for set in [RegisterSet.float, :counter, :matrix] { nest.add(edit stack, 1, set) }
+  expect nest.add(edit stack, 1, :vector) fails NoRoom { missing: 64 }
+  nest.add(edit stack, 1, :mask)
   outer = nest.open(stack, 1)
-  expect outer.start() == 1344 and nest.limit(1) == 1344
+  expect outer.start() == 1600 and nest.limit(1) == 1408
 
-  value = List.filled_by(16, at => u8(at + 1))
-  outer.write(edit stack, :vector, 15, value)
-  expect stack[..1344] == before[..1344]
+  value = List.filled_by(8, at => u8(at + 1))
+  outer.write(edit stack, :matrix, 7, value)
+  expect stack[..1408] == before[..1408]
 
   var expected = task(1)
-  expected.write(:vector, 15, value)
+  expected.write(:matrix, 7, value)
   expect nest.leave(stack) == task(2)
   expect nest.leave(stack) == expected
 }
@@ -267,7 +360,7 @@ test "a set that no room was kept for is added only if it fits" {
 test "the innermost level can't grow past its limit either, since its handler's data lies there" {
   var nest = new_nest(), stack = new_stack()
   _ = nest.enter(task(1), edit stack, room_for: [:float, :matrix])
-  expect nest.add(edit stack, 1, :vector) fails NoRoom { missing: 64 }
+  expect nest.add(edit stack, 1, :vector) fails NoRoom { missing: 256 }
 }
 
 test "a level can be opened and added to while another overruns" {

@@ -300,6 +300,29 @@ fn PlainNest.store(edit self, number: Int) {
   @stack.store_le32(level.header + 4, u32(level.header - start + level.excess))
 }
 
+// Whether the frame could grow to more than `size` bytes, as these sets are added in some order.
+fn Plain.can_outgrow(self, size: Int, names: [RegisterSet]) -> Bool {
+  @frame().size > size or @sets.any((name, _) => {
+    names.has(name) and not @order.has(name) and @with_set(name).can_outgrow(size, names)
+  })
+}
+
+fn Plain.with_set(self, name: RegisterSet) -> Plain { Plain { ..self, order: @order + [name] } }
+
+// The bytes from a level's limit to the end of its header. No room is kept for a set that would go
+// in the header, unless a named set could then be refused.
+fn Plain.level_size(self, named: [RegisterSet]) -> Int {
+  saved_size = @frame().size
+  var size = saved_size.round_up(64), for_small_sets = 0
+  for name, set in @sets {
+    if not named.has(name) or @order.has(name) { continue }
+    room = (set.bytes.size + 63) / 64 * 64
+    if @with_set(name).frame().size == saved_size { for_small_sets += room } else { size += room }
+  }
+
+  if for_small_sets > 0 and @can_outgrow(size, named) { size + for_small_sets } else { size }
+}
+
 const greatest_depth = 4
 
 fn PlainNest.enter(
@@ -316,11 +339,7 @@ fn PlainNest.enter(
   lowest_used = handler_bytes.map(bytes => free - bytes)
   below = min(@top, min(free, lowest_used else @top))
   header = (below - 384).floor_div(64) * 64
-  var limit = (header + 384 - plain.frame().size).floor_div(64) * 64
-  for name, set in plain.sets {
-    if kept.has(name) and not plain.order.has(name) { limit -= (set.bytes.size + 63) / 64 * 64 }
-  }
-
+  limit = header + 384 - plain.level_size(kept)
   if @levels.size == greatest_depth {
     expect nest.enter(task, edit stack, kept, lowest_used) fails regframe.NestFull(_)
   } else if below < 0 or below > stack.size {
