@@ -142,6 +142,7 @@ These are proved of a nest. Its calls include a write to a level that it has jus
 - Whatever calls are made before it's left, a level comes back with exactly its registers and the edits made to them, unless one changed a privileged bit or an outer level had already overrun. Leaving removes just the innermost level, and unwinding just the deeper ones, so none comes back twice.
 - If only sets that room was kept for are added to a level, each is added, in any order and at any depth.
 - Whatever is on the stack, no level resumes with other privileged bits than it was entered with, or while any level overruns its limit.
+- A level never takes more stack than if each named set that it omits lowered its limit. One that names no set has its frame's start, rounded down to 64, as its limit.
 - A level's header and limit are where the rules above put them. Each call succeeds exactly when none of the causes in its row applies, and a refusal leaves the nest, the stack and the registers as they were.
 - `enter`, `open`, `add` and `leave_into` report the first cause, and `NoRoom` and `Overrun` give exact numbers.
 - `enter`, `open` and `add` never allocate, in a native build.

@@ -158,6 +158,15 @@ pub fn Nest.enter(
       and format.differs_only_in(old stack, stack, new_header + planned.overflow_start, level.end())
   }
 
+  // A level never takes more than if each named set that it omits went below its frame, so one that
+  // names no set takes only its frame.
+  claim if succeeds {
+    frame_start = (new_header + planned.overflow_start).floor_div(64) * 64
+    most = RegisterSet.all.sum(set => most_for(planned, room_for, set))
+    frame_start - most <= @level(@depth).limit <= frame_start
+      and (if room_for.is_empty() { @level(@depth).limit == frame_start })
+  }
+
   if @depth == @max_depth { fail NestFull { max_depth: @max_depth } }
   free = if @depth == 0 { @top } else { @levels[@depth - 1].limit }
   top = min(free, lowest_used else free)
