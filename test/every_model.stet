@@ -1,7 +1,8 @@
 // Runs every model with every choice of sets in use, up to the largest frame. The task's sets are
 // saved, the handler adds and fills the rest, and the stack is no larger than max_frame_size.
+// Each task is also entered in a nest, with every choice of sets to keep room for.
 import random
-import regframe { Frame, Model, RegisterSet, Registers }
+import regframe { Frame, Model, Nest, RegisterSet, Registers }
 
 data Mismatch { what: Text }
 
@@ -21,6 +22,16 @@ fn all_models() -> List<Model> {
   }
 
   models
+}
+
+// Every choice of the model's sets.
+fn all_choices(model: Model) -> List<List<RegisterSet>> {
+  var choices: List<List<RegisterSet>> = [[]]
+  for set in RegisterSet.all {
+    if model.has(set) { choices.append(choices.map(choice => choice + [set])) }
+  }
+
+  choices
 }
 
 fn try_sets(model: Model, used: [RegisterSet], noise: [u8]) {
@@ -48,19 +59,55 @@ fn try_sets(model: Model, used: [RegisterSet], noise: [u8]) {
   }
 }
 
+// The lowest that a frame can start, as these sets are added in any order. Its header is put back
+// after each try.
+fn lowest_start(frame: Frame, edit stack: [u8], sets: [RegisterSet]) -> Int {
+  header = copy stack[frame.header..frame.end()]
+  var lowest = frame.start()
+  for set in sets {
+    if frame.has(set) { continue }
+    var grown = copy frame
+    grown.add(edit stack, set, floor: 0)
+    lowest = min(lowest, lowest_start(grown, edit stack, sets))
+    stack[frame.header..frame.end()].copy_from(header)
+  }
+
+  lowest
+}
+
+// A set that would go in the header lowers the limit only if some order of adding would pass it.
+fn try_limits(model: Model, used: [RegisterSet]) {
+  var task = Registers.new(model), stack = List.filled(regframe.max_frame_size(model), u8(0xaa))
+  for set in used { task.edit_set(set).fill(1) }
+  for named in all_choices(model) {
+    var nest = Nest.new(model, floor: 0, top: stack.size, max_depth: 1)
+
+    // allow(slow-guard): it checks at most five sets.
+    level = nest.enter(task, edit stack, room_for: named)
+    frame = nest.open(stack, level)
+    var limit = frame.start() / 64 * 64, for_small_sets = 0
+    for set in named.filter(set => not used.has(set)) {
+      room = model.size_of(set).round_up(64)
+      is_small = lowest_start(frame, edit stack, [set]) == frame.start()
+      if is_small { for_small_sets += room } else { limit -= room }
+    }
+
+    lowest = lowest_start(frame, edit stack, named)
+    if lowest < limit { limit -= for_small_sets }
+    if nest.limit(level) != limit or lowest < limit {
+      fail Mismatch { what: "room for {named} beside {used} on {model}" }
+    }
+  }
+}
+
 fn main() {
   var rng = random.new(1)
   noise = List.filled_by(70_000, _ => u8(rng.below(256)))
   var frames = 0
   for model in all_models() {
-    sets = RegisterSet.all.filter(set => model.has(set))
-    for choice in 0..1 << sets.size {
-      var used = List<RegisterSet>()
-      for number, set in sets {
-        if (choice >> number) & 1 == 1 { used.push(set) }
-      }
-
+    for used in all_choices(model) {
       try_sets(model, used, noise)
+      try_limits(model, used)
       frames += 1
     }
   }
