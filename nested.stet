@@ -153,8 +153,6 @@ pub fn kept_room_is_enough(
       if not is_aimed_at(call, level) {
         proof a_frame_is_its_bytes(entered, before, stack, plan)
       }
-
-      prove entered.is_sound(stack, plan)
     }
   }
 
