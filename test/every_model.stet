@@ -68,6 +68,8 @@ fn lowest_start(frame: Frame, edit stack: [u8], sets: [RegisterSet]) -> Int {
     if frame.has(set) { continue }
     var grown = copy frame
     grown.add(edit stack, set, floor: 0)
+
+    // allow(may-not-terminate): each call has one more of the five sets in its frame.
     lowest = min(lowest, lowest_start(grown, edit stack, sets))
     stack[frame.header..frame.end()].copy_from(header)
   }
