@@ -40,8 +40,6 @@ SPEC.md is a brief, so these were decided here. README.md has the processor and 
 - `Frame.open` and `Frame.add` have no receipt, so they never report `lost_set`.
 - A receipt can be used more than once, and its `start` isn't updated when a set is added.
 - A nest whose floor is above its top, or whose greatest depth is 0, can be made, and refuses every entry.
-- A named set that fits in what the saved sets have left of the spare area doesn't lower its level's limit, unless the other named sets could push it out.
-- A set that wasn't named can take the place that a named one would have had, in the spare area too. The named one may then be refused.
 
 ### Decided by the owner
 - A handler can't drop a set that was saved. The frame is refused, even if it's otherwise well formed, since damage looks just the same. To reset a set, a handler writes its initial values.

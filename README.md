@@ -88,7 +88,7 @@ That's demo/nesting.stet. Run it with `stet run demo/nesting.stet`.
 
 - A frame is saved below the lowest of the nest's top, the innermost level's limit, and `lowest_used`, which is the lowest address that the running handler uses. What's on the stack makes no difference.
 - Its limit is its start rounded down to 64, less the size, rounded up to 64, of each set in `room_for` that it omits and that isn't *small*. A set is small if it fits in what the saved sets have left of the header's spare area. A set that's named twice counts once. The limit never changes, and entering is refused if it would be under the floor.
-- If the small sets that are named and omitted could push one another out of the spare area, they all lower the limit too. That's when their sizes add up to more than is left of it. If the matrix is one of them, each size is first rounded up to 64, to allow for padding. So float and counter cost nothing, but with a matrix that's 8 wide the three cost 256 bytes.
+- If the small sets that are named and omitted could push one another out of the spare area, they all lower the limit too. That's when their sizes add up to more than is left of it. If the matrix is one of them, each size is first rounded up to 64, to allow for padding. So for a task that uses no set, naming float and counter costs nothing, but naming them and a matrix that's 8 wide costs 256 bytes.
 - The named sets can be added in any order. Adding one that wasn't named can use up their room, in the spare area or below the header.
 - A level *overruns* if its header gives an overflow size that reaches below its limit. `open` and `add` check their own level. Leaving checks them all, so its time grows with the depth, and it names the outermost. Other damage to an outer frame doesn't stop an inner one from leaving.
 - `open` gives an ordinary `Frame`. Its own `add` goes by the floor that it's given, so add sets through the nest. Stop using it when its level is left or dropped.
