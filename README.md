@@ -116,34 +116,36 @@ The header is aligned to 64 bytes, and offsets count from its start. Numbers are
 | 152 | 40 | A directory of up to five sets. An entry is an id (1 byte), a size (3) and a signed offset (4) | zeros |
 | 192 | 192 | The spare area, for small sets | zeros |
 
-So a handler that knows only the older header still works, if it leaves alone what used to be zeros, and a task that uses no set gets exactly that header. Sets are placed in the directory's order, each at the highest aligned place below those already in its area. Both areas grow down, so adding a set moves nothing. A frame is well formed only if it follows that rule, names no set twice or that the model lacks, and has zeros wherever it's unused. There's no checksum, since handlers may edit the registers.
+So a handler that knows only the older header still works, if it leaves alone the overflow area and what used to be zeros. A task that uses no set gets exactly that header. Saving lists the sets in the order of their ids, and an added set goes last. Sets are placed in the directory's order, each at the highest aligned place below those already in its area. Both areas grow down, so adding a set moves nothing. A frame is well formed only if it follows that rule, names no set twice or that the model lacks, and has zeros wherever it's unused. There's no checksum, since handlers may edit the registers.
 
 A frame that has lost a set can still be well formed. So the receipt says where each set was saved, and restoring fails with `Malformed.lost_set` if one is no longer there.
 
 ## What's proved
 - An unedited frame restores every register exactly.
 - A set is omitted exactly when it holds its initial state, and an omitted set is restored to that state.
-- Restoring succeeds exactly when the frame is well formed, still has the sets that were saved, and has the receipt's privileged bits. It then gives the registers that the frame holds. Otherwise it changes nothing, and fails with `Malformed` exactly when one of the first two is at fault.
+- Restoring succeeds exactly when the frame is well formed, still has the sets that were saved, and has the receipt's privileged bits. It then gives the registers that the frame holds. Otherwise it changes nothing, and fails with `Malformed`, or with `PrivilegedChange` if only the privileged bits are wrong.
 - Whatever bytes a handler leaves on the stack, the task resumes with its own privileged bits or not at all.
 - Whatever bytes a handler leaves on the stack, each set that the task was using is restored from where it was saved, or nothing is restored.
 - Sets are aligned, and overlap neither each other nor the older header's fields.
-- Whichever sets are saved or added, the header keeps the older one's size and fields. A task that uses no set gets exactly the older header. If an older handler writes straight to the core registers' bytes and leaves the privileged bits alone, what it wrote is restored, and so is every set.
+- Whichever sets are saved or added, the header keeps the older one's size and fields. A task that uses no set gets exactly the older header. If an older handler writes only to `pc`, the low byte of `status` and the general registers, what it wrote is restored, and so is every set.
 - `save` succeeds exactly when `top` is in the stack and the frame fits below it. If it doesn't fit, `NoRoom` says exactly how much higher `top` has to be.
 - `add` succeeds exactly when the frame is well formed, and the set is already there, fits in the spare area, or fits at or above `floor`. No set moves, and no other is added.
 - `save` and `add` write only inside the frame, `add` doesn't grow it below `floor`, and neither writes anything if it fails.
 - With `max_frame_size` bytes between `floor` and `top`, any task can be saved, and any sets can then be added in any order.
-- A handler reads the values that would be restored, even in a set that was added through another `Frame`. A write to a set succeeds exactly when the set is in the frame, whichever `Frame` added it. A write to a set, `pc`, `status` or a general register changes that register alone, and is restored unless it changes a privileged bit. Adding a set changes no register.
+- A handler reads the values that would be restored, even in a set that was added through another `Frame`. A write to a set succeeds exactly when the set is in the frame, whichever `Frame` added it.
+- A write to a set, `pc`, `status` or a general register changes that register alone, and is restored unless it changes a privileged bit. Adding a set changes no register.
 - In `Registers`, `write` changes one register, `reset` changes one set, and writing a register through `edit_set` is the same as `write`.
 - The sets' sizes, their places and what counts as well formed match the two tables above. documented.stet and older_header.stet state those in numbers of their own.
 - No bytes on the stack can cause a panic. `save`, `Frame.open`, `read` and `add` never allocate, in a native build.
 
-These are proved of a nest. Its calls include a write to a level that it has just opened.
-- Whatever is on the stack, no call changes another level's bytes, or any outside the floor and the top. None moves a level or panics, and if no level overran before a call, none does after it.
-- Whatever calls are made before it's left, a level comes back with exactly its registers and the edits made to them, unless one changed a privileged bit or an outer level had already overrun. Leaving removes just the innermost level, and unwinding just the deeper ones, so none comes back twice.
+These are proved of a nest. Here a *call* is one of the nest's own, or opening a level and at once writing a register in it.
+- Whatever is on the stack, no call changes another level's bytes, or any outside the floor and the top. No call moves a level, and no bytes on the stack make one panic. If no level overran before a call, none does after it.
+- Whatever calls are made before it's left, a level comes back with exactly its registers and the edits made to them, unless an edit changed a privileged bit or an outer level had already overrun.
+- Leaving removes just the innermost level, and unwinding just the deeper ones, so none comes back twice.
 - If only sets that room was kept for are added to a level, each is added, in any order and at any depth.
 - Whatever is on the stack, no level resumes with other privileged bits than it was entered with, or while any level overruns its limit.
-- A level never takes more stack than if each named set that it omits lowered its limit. One that names no set has its frame's start, rounded down to 64, as its limit.
-- A level's header and limit are where the rules above put them. Each call succeeds exactly when none of the causes in its row applies, and a refusal leaves the nest, the stack and the registers as they were.
+- A level's header and limit are where "Nesting interrupts" puts them. The room that's kept below its frame is at most the sizes of the named sets that it omits, each rounded up to 64. If it names no set, its limit is its frame's start, rounded down to 64.
+- Each call succeeds exactly when none of the causes in its row of that section's table applies, and a refusal leaves the nest, the stack and the registers as they were.
 - `enter`, `open`, `add` and `leave_into` report the first cause, and `NoRoom` and `Overrun` give exact numbers.
 - `enter`, `open` and `add` never allocate, in a native build.
 
@@ -153,13 +155,16 @@ These are proved of a nest. Its calls include a write to a level that it has jus
 - The caller has to keep the receipt from the handler, give a `floor` above its own data and any nested frame, and start `stack` at a multiple of 64. Nothing checks those.
 - The caller has to keep a nest from the handlers, always give it the same stack, and say where a running handler's data ends. That a level comes back exactly, and that its room is there, is proved while the stack's frames are only changed through the nest. A `Frame`'s own `add` isn't a call of the nest's, and nor is a write through a `Frame` whose level has since overrun or gone.
 - Only a nest gives restoring a floor. With `restore`, a handler that writes an entry by hand can make its set out of the bytes below the frame, so `stack` should hold nothing there that the task mustn't see.
-- Damage to a register's bytes can't be told from an edit. Nor can damage to the entry of a set that a handler added, if it leaves a well-formed frame, since the receipt doesn't know of that set. NOTES.md has examples.
+- Damage to a register's bytes can't be told from an edit. So an older handler's stack has to start below the whole frame, and not just below the header, or it will overwrite a set unnoticed.
+- Damage to an added set's entry goes unnoticed if it leaves a well-formed frame, since the receipt doesn't know of that set. NOTES.md has examples.
+- If damage removes a saved set, `Frame.add` can put it back in the same place. The frame is then restored, with that set's values reset. Only a nest's `add` refuses to do that.
 
 ### Checked at run time
 A call panics if it names a register that the model lacks, adds or keeps room for a set that it lacks, or gives a value of the wrong width. So does a `Frame`'s read or write on a stack that ends before the frame does, and `restore_into`, `enter` or `leave_into` with registers of another model.
 
 ### Only tested
 - Which kind of `Malformed` a refusal gives, the bits in a `PrivilegedChange`, and the words of each message.
+- That sets are saved in the order of their ids. That order decides which of them get the spare area, and so a frame's size and a level's limit.
 - That `leave` reports the same cause as `leave_into`, which it calls.
 - That small sets lower a limit only when some order of adding the named sets would otherwise be refused. A script tries every order, for every model and every choice of saved and named sets.
 
