@@ -387,6 +387,26 @@ test "adding a saved set that was lost doesn't hide the loss" {
   expect nest.leave(stack) fails :lost_set(:vector)
 }
 
+test "a Frame that a nest opened doesn't hide a loss either, before or after the opening" {
+  var nest = roomy_nest(), stack = new_stack(), v = task(0)
+  v.write(:vector, 1, "sixteen bytes...")
+  _ = nest.enter(v, edit stack)
+  expect nest.places() == [(1664, 1408)]
+  var opened = nest.open(stack, 1)
+  stack[1668..1672].fill(0)
+  stack[1816..2048].fill(0)
+  if each(false, true) { opened = nest.open(stack, 1) }
+
+  before = stack
+  expect opened.add(edit stack, :vector, floor: 0) fails :lost_set(:vector)
+  expect stack == before
+
+  opened.add(edit stack, :float, floor: 0)
+  expect opened.add(edit stack, :vector, floor: 0) fails :lost_set(:vector)
+  expect nest.leave(stack) fails :lost_set(:vector)
+  expect nest.depth == 1
+}
+
 test "a Frame that a nest opened goes by the floor that it's given, and leaving notices" {
   var nest = new_nest(), stack = new_stack()
   _ = nest.enter(task(1), edit stack)
