@@ -17,7 +17,7 @@ SPEC.md is a brief, so these were decided here. README.md has the processor and 
 6. Editing a register or adding a set changes no other register.
 7. The older header's size and fields stay as they were, whichever sets are in use.
 8. My handler reads the values that would be restored, whichever `Frame` wrote them.
-9. A set is added whenever there's room for it, and no other set moves.
+9. A set is added whenever there's room for it, unless it's known to be lost, and no other set moves.
 10. A stack with `max_frame_size` bytes has room for any sets, saved or added in any order.
 11. A set that my task was using comes back from where it was saved, or nothing is restored.
 12. Nothing done through a nest changes another level's bytes, or any outside its floor and top.
@@ -27,6 +27,7 @@ SPEC.md is a brief, so these were decided here. README.md has the processor and 
 16. A call that a nest refuses leaves the nest, the stack and the registers as they were. A level or depth that isn't there is refused, and doesn't panic.
 17. Below its frame's start, rounded down to 64, a level takes no more of my stack than the sizes of the named sets that it omits, each rounded up to 64. One that names no set takes nothing there.
 18. Keeping room changes neither a frame's bytes nor where in it a saved or added set goes.
+19. No add through a nest, or through a frame opened by a nest, lets a frame that has lost a saved set be restored.
 
 ## Other rules
 - A handler's write to a privileged bit is let into the frame, and is refused only when the frame is restored.
@@ -37,7 +38,8 @@ SPEC.md is a brief, so these were decided here. README.md has the processor and 
 - `floor` doesn't matter to a set that fits in the header's spare area.
 - If a set is added through one `Frame`, another's `read` and `write` find it at once. Its `has`, `start` and `address_of` don't until it's opened again, or an `add` on it succeeds.
 - `read` doesn't report damage that was done after the `Frame` was opened. `add` and `restore` do, and so does a `write` to a set that the `Frame` doesn't know of.
-- `Frame.open` and `Frame.add` have no receipt, so they never report `lost_set`.
+- Opening never reports `lost_set`, and `add` reports it only for the set that it's asked to add.
+- Adding a saved set that damage has moved elsewhere in a well-formed frame succeeds, and changes nothing. Restoring still refuses the frame.
 - A receipt can be used more than once, and its `start` isn't updated when a set is added.
 - A nest whose floor is above its top, or whose greatest depth is 0, can be made, and refuses every entry.
 
@@ -47,5 +49,5 @@ SPEC.md is a brief, so these were decided here. README.md has the processor and 
 - `has`, `start` and `address_of` don't look at the stack, and report a frame as that `Frame` last knew it. A frame that's saved by hand at such a start can overwrite an added set, so nested frames belong in a nest.
 - Only a nest gives restoring a floor. With `restore`, a hand-written entry can put the bytes that lie below the frame in the task's registers.
 - A level that has lost a saved set can be opened and added to, but adding that set back is refused with `lost_set`. It could land where it was saved, and the level would then come back with that set silently reset, against rule 13.
-- Opening a level gives an ordinary `Frame`, which isn't bound by the limit. Its `add` goes by the floor that it's given, and an overrun is noticed on leaving. It mustn't be used once its level is gone.
+- Opening a level gives a `Frame` that isn't bound by the limit. Its `add` goes by the floor that it's given, and an overrun is noticed on leaving. It mustn't be used once its level is gone.
 - Leaving is refused with `outside_stack` if the stack ends before an outer level's header does, since that level can't be checked for an overrun.

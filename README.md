@@ -91,7 +91,7 @@ That's demo/nesting.stet. Run it with `stet run demo/nesting.stet`.
 - If the small sets that are named and omitted could push one another out of the spare area, they all lower the limit too. That's when their sizes add up to more than is left of it. If the matrix is one of them, each size is first rounded up to 64, to allow for padding. So for a task that uses no set, naming float and counter costs nothing, but naming them and a matrix that's 8 wide costs 256 bytes.
 - The named sets can be added in any order. Adding one that wasn't named can use up their room, in the spare area or below the header.
 - A level *overruns* if its header gives an overflow size that reaches below its limit. `open` and `add` check their own level. Leaving checks them all, so its time grows with the depth, and it names the outermost. Other damage to an outer frame doesn't stop an inner one from leaving.
-- `open` gives an ordinary `Frame`. Its own `add` goes by the floor that it's given, so add sets through the nest. Stop using it when its level is left or dropped.
+- `open` gives a `Frame` whose own `add` refuses a lost set too. But that goes by the floor that it's given, so add sets through the nest. Stop using it when its level is left or dropped.
 
 ## The processor
 Every model has `pc`, `status` and 16 general registers, of 64 bits each. The low byte of `status` is the task's own, and the other 56 bits are privileged. A `Model` says which of these sets it has as well.
@@ -157,7 +157,7 @@ These are proved of a nest. Here a *call* is one of the nest's own, or opening a
 - Only a nest gives restoring a floor. With `restore`, a handler that writes an entry by hand can make its set out of the bytes below the frame, so `stack` should hold nothing there that the task mustn't see.
 - Damage to a register's bytes can't be told from an edit. So an older handler's stack has to start below the whole frame, and not just below the header, or it will overwrite a set unnoticed.
 - Damage to an added set's entry goes unnoticed if it leaves a well-formed frame, since the receipt doesn't know of that set. NOTES.md has examples.
-- If damage removes a saved set, `Frame.add` can put it back in the same place. The frame is then restored, with that set's values reset. Only a nest's `add` refuses to do that.
+- If damage removes a saved set, `Frame.add` can put it back in the same place. The frame is then restored, with that set's values reset. Only a nest, or a `Frame` that it opened, refuses to do that.
 
 ### Checked at run time
 A call panics if it names a register that the model lacks, adds or keeps room for a set that it lacks, or gives a value of the wrong width. So does a `Frame`'s read or write on a stack that ends before the frame does, and `restore_into`, `enter` or `leave_into` with registers of another model.

@@ -208,8 +208,8 @@ fn room_to_add(plan: Layout, sets: [RegisterSet]) -> Int {
   if spare_needed <= spare { large_room } else { large_room + small_room }
 }
 
-// Checks a level's frame, for a handler to read and edit until that level is gone. It's an ordinary
-// Frame, whose `add` knows nothing of the limit, so add sets through the nest.
+// Checks a level's frame, for a handler to read and edit until that level is gone. The Frame's
+// `add` refuses a lost set, but knows nothing of the limit, so add sets through the nest.
 pub fn Nest.open(self, stack: [u8], level: Int) -> Frame fails NoSuchLevel | Malformed | Overrun {
   claim never allocates
   claim if not @has_level(level) {
@@ -227,12 +227,13 @@ pub fn Nest.open(self, stack: [u8], level: Int) -> Frame fails NoSuchLevel | Mal
   claim if succeeds {
     result.header == @level(level).receipt.header
       and result.model() == @model
+      and result.saved == @level(level).receipt.offsets
       and result.is_on(stack)
       and @level(level).limit <= result.start()
   }
 
   found = @find(level)
-  opened = Frame.open(@model, stack, found.receipt.header)
+  opened = Frame.open_saved(@model, stack, found.receipt.header, found.receipt.offsets)
   found.check_limit(stack, level)
   opened
 }
@@ -287,9 +288,6 @@ pub fn Nest.add(self, edit stack: [u8], level: Int, set: RegisterSet)
   var opened = @open(stack, level)
   found = @find(level)
   spec as_opened = opened
-
-  // Putting back a saved set would hide its loss, and the level would resume with it reset.
-  if found.receipt.offsets[Int(set)] != 0 and not opened.has(set) { fail Malformed.lost_set(set) }
   opened.add(edit stack, set, floor: found.limit)
   prove if as_opened.keeps(found.receipt.offsets) { opened.keeps(found.receipt.offsets) }
 }

@@ -130,13 +130,19 @@ pub fn no_add_hides_a_levels_loss(
   var handed = nest.open(opened, level)
   for (set, choice) in adds {
     invariant handed.header == receipt.header and handed.model() == nest.model
+    invariant handed.saved == receipt.offsets
     invariant if not is_intact(receipt, old stack) { not is_intact(receipt, stack) }
 
     if not nest.model.has(set) { continue }
+    before = format.check_frame(nest.model, stack, handed.header) catch _ { none }
     match choice {
-      some(floor) => handed.add(edit stack, set, floor) catch _ {}
-      none => nest.add(edit stack, level, set) catch _ {}
+      some(floor) => handed.add(edit stack, set, floor) catch _ { continue }
+      none => nest.add(edit stack, level, set) catch _ { continue }
     }
+
+    // A frame has only one layout, which is the one that checking it gives.
+    after = format.check_frame(nest.model, stack, handed.header) catch _ { continue }
+    prove before is some(plan) and if after.keeps(receipt.offsets) { plan.keeps(receipt.offsets) }
   }
 }
 
