@@ -27,7 +27,7 @@ SPEC.md is a brief, so these were decided here. README.md has the processor and 
 16. A call that a nest refuses leaves the nest, the stack and the registers as they were. A level or depth that isn't there is refused, and doesn't panic.
 17. Below its frame's start, rounded down to 64, a level takes no more of my stack than the sizes of the named sets that it omits, each rounded up to 64. One that names no set takes nothing there.
 18. Keeping room changes neither a frame's bytes nor where in it a saved or added set goes.
-19. No add through a nest, or through a frame opened by a nest, lets a frame that has lost a saved set be restored.
+19. No add through a nest, or through a frame opened by a nest or with a receipt, lets a frame that has lost a saved set be restored.
 
 ## Other rules
 - A handler's write to a privileged bit is let into the frame, and is refused only when the frame is restored.

@@ -4,18 +4,18 @@ Saves an interrupted task's registers in a compact frame on its stack, with only
 Add it to a project with `stet add PATH_TO_THIS_FOLDER cpu/regframe`.
 
 ```stet
-import cpu/regframe { Frame, Model, Registers }
+import cpu/regframe { Model, Registers }
 
 fn main() {
   model = Model { has_float: true, vector_width: 16 }
   var task = Registers.new(model), stack = List.filled(4096, u8(0))
   task.write(:vector, 3, "sixteen bytes...")
 
-  // The kernel saves the task, and keeps the receipt out of the handler's reach.
+  // The kernel saves the task and opens its frame. It hands that over, and keeps the receipt.
   receipt = regframe.save(task, edit stack, top: stack.size)
+  var frame = regframe.open(receipt, stack)
 
   // The handler skips an instruction, and sets a register that the task hadn't used.
-  var frame = Frame.open(model, stack, receipt.header)
   frame.write_core(edit stack, :pc, frame.read_core(stack, :pc) +% 4)
   frame.add(edit stack, :float, floor: frame.start())
   frame.write(edit stack, :float, 0, F64(1.5).bits().le_bytes())
@@ -34,10 +34,11 @@ demo/main.stet goes further, with two frames that are refused. Build it with `st
 | `save(task, edit stack, top)` | Writes a frame below `top`, and returns a `Receipt`. Fails with `NoRoom` or `OutsideStack`. |
 | `restore(receipt, stack)` | Returns the new registers. Fails with `Malformed` or `PrivilegedChange`. |
 | `restore_into(edit task, receipt, stack)` | Does the same in place, reusing the task's memory. |
-| `Frame.open(model, stack, header)` | Checks a frame, for a handler. Fails with `Malformed`. |
+| `open(receipt, stack)` | Checks a frame, and returns a `Frame` to hand to a handler, which can't alter the receipt through it. Fails with `Malformed`. |
+| `Frame.open(model, stack, header)` | Does the same by the address alone. It can't know what was saved, so its `add` can hide the loss of a set. |
 | `frame.read_core`, `write_core` | Read and write `:pc`, `:status` or `:general(n)`. |
 | `frame.read`, `write`, `address_of` | Reach a register of a set. An omitted one reads as its initial value, and writing it fails with `Omitted`, or with `Malformed` if the frame has been damaged. |
-| `frame.add(edit stack, set, floor)` | Adds an omitted set in its initial state, growing the frame no lower than `floor`. Fails with `NoRoom` or `Malformed`. |
+| `frame.add(edit stack, set, floor)` | Adds an omitted set in its initial state, growing the frame no lower than `floor`. Fails with `Malformed`, then `Malformed.lost_set` if that set was saved and is gone, then `NoRoom`. |
 | `max_frame_size(model)` | Says how much stack is enough for any frame. |
 
 An address is an index into `stack`, so that slice should start at a multiple of 64. A handler that runs on the same stack has to keep its own data below `floor`. If handlers can be interrupted, use a nest, since `receipt.start` is too high for a nested frame once a set has been added below it. Naming a register that the model lacks, or giving a value of the wrong width, is the caller's mistake and panics. `model.count_of(set)` and `model.width_of(set)` say what's there.
@@ -118,7 +119,7 @@ The header is aligned to 64 bytes, and offsets count from its start. Numbers are
 
 So a handler that knows only the older header still works, if it leaves alone the overflow area and what used to be zeros. A task that uses no set gets exactly that header. Saving lists the sets in the order of their ids, and an added set goes last. Sets are placed in the directory's order, each at the highest aligned place below those already in its area. Both areas grow down, so adding a set moves nothing. A frame is well formed only if it follows that rule, names no set twice or that the model lacks, and has zeros wherever it's unused. There's no checksum, since handlers may edit the registers.
 
-A frame that has lost a set can still be well formed. So the receipt says where each set was saved, and restoring fails with `Malformed.lost_set` if one is no longer there.
+A frame that has lost a set can still be well formed. So the receipt says where each set was saved, and restoring fails with `Malformed.lost_set` if one is no longer there. A `Frame` that was opened with the receipt, or by a nest, refuses to add such a set back, whether it was lost before or after the opening.
 
 ## What's proved
 - An unedited frame restores every register exactly.
@@ -129,18 +130,20 @@ A frame that has lost a set can still be well formed. So the receipt says where 
 - Sets are aligned, and overlap neither each other nor the older header's fields.
 - Whichever sets are saved or added, the header keeps the older one's size and fields. A task that uses no set gets exactly the older header. If an older handler writes only to `pc`, the low byte of `status` and the general registers, what it wrote is restored, and so is every set.
 - `save` succeeds exactly when `top` is in the stack and the frame fits below it. If it doesn't fit, `NoRoom` says exactly how much higher `top` has to be.
-- `add` succeeds exactly when the frame is well formed, and the set is already there, fits in the spare area, or fits at or above `floor`. No set moves, and no other is added.
+- `add` succeeds exactly when the frame is well formed, and the set is either already there, or isn't known to have been saved and fits in the spare area or at or above `floor`. A set that's known to have been saved, and is gone, is refused with `lost_set`, whatever the floor. No set moves, and no other is added.
+- If a frame is damaged or has lost a saved set, no adds through a `Frame` that was opened with its receipt let it be restored.
 - `save` and `add` write only inside the frame, `add` doesn't grow it below `floor`, and neither writes anything if it fails.
 - With `max_frame_size` bytes between `floor` and `top`, any task can be saved, and any sets can then be added in any order.
 - A handler reads the values that would be restored, even in a set that was added through another `Frame`. A write to a set succeeds exactly when the set is in the frame, whichever `Frame` added it.
 - A write to a set, `pc`, `status` or a general register changes that register alone, and is restored unless it changes a privileged bit. Adding a set changes no register.
 - In `Registers`, `write` changes one register, `reset` changes one set, and writing a register through `edit_set` is the same as `write`.
 - The sets' sizes, their places and what counts as well formed match the two tables above. documented.stet and older_header.stet state those in numbers of their own.
-- No bytes on the stack can cause a panic. `save`, `Frame.open`, `read` and `add` never allocate, in a native build.
+- No bytes on the stack can cause a panic. `save`, `open`, `Frame.open`, `read` and `add` never allocate, in a native build.
 
 These are proved of a nest. Here a *call* is one of the nest's own, or opening a level and at once writing a register in it.
 - Whatever is on the stack, no call changes another level's bytes, or any outside the floor and the top. No call moves a level, and no bytes on the stack make one panic. If no level overran before a call, none does after it.
 - Whatever calls are made before it's left, a level comes back with exactly its registers and the edits made to them, unless an edit changed a privileged bit or an outer level had already overrun.
+- If a level is damaged or has lost a saved set, no adds through the nest, or through a `Frame` that it opened, let it be restored.
 - Leaving removes just the innermost level, and unwinding just the deeper ones, so none comes back twice.
 - If only sets that room was kept for are added to a level, each is added, in any order and at any depth.
 - Whatever is on the stack, no level resumes with other privileged bits than it was entered with, or while any level overruns its limit.
@@ -150,20 +153,20 @@ These are proved of a nest. Here a *call* is one of the nest's own, or opening a
 - `enter`, `open` and `add` never allocate, in a native build.
 
 ### Where the proofs stop
-- What a `Frame` reads and writes is proved while its frame is still well formed, and has only had registers edited and sets added. If the frame is damaged or another is saved over it, open it again. Only `Frame.open`, `add` and restoring always check for damage.
+- What a `Frame` reads and writes is proved while its frame is still well formed, and has only had registers edited and sets added. If the frame is damaged or another is saved over it, open it again. Only opening, `add` and restoring always check for damage.
 - `has`, `start` and `address_of` go by the sets that were there when that `Frame` was opened, or when its `add` last succeeded. If another `Frame` may have added one since, open it again.
 - The caller has to keep the receipt from the handler, give a `floor` above its own data and any nested frame, and start `stack` at a multiple of 64. Nothing checks those.
 - The caller has to keep a nest from the handlers, always give it the same stack, and say where a running handler's data ends. That a level comes back exactly, and that its room is there, is proved while the stack's frames are only changed through the nest. A `Frame`'s own `add` isn't a call of the nest's, and nor is a write through a `Frame` whose level has since overrun or gone.
 - Only a nest gives restoring a floor. With `restore`, a handler that writes an entry by hand can make its set out of the bytes below the frame, so `stack` should hold nothing there that the task mustn't see.
 - Damage to a register's bytes can't be told from an edit. So an older handler's stack has to start below the whole frame, and not just below the header, or it will overwrite a set unnoticed.
 - Damage to an added set's entry goes unnoticed if it leaves a well-formed frame, since the receipt doesn't know of that set. NOTES.md has examples.
-- If damage removes a saved set, `Frame.add` can put it back in the same place. The frame is then restored, with that set's values reset. Only a nest, or a `Frame` that it opened, refuses to do that.
+- A `Frame` from `Frame.open` can't know what was saved. If damage removes a saved set, its `add` can put that back in the same place, and the frame is then restored with the set's values reset. So open a frame with its receipt, or through a nest.
 
 ### Checked at run time
 A call panics if it names a register that the model lacks, adds or keeps room for a set that it lacks, or gives a value of the wrong width. So does a `Frame`'s read or write on a stack that ends before the frame does, and `restore_into`, `enter` or `leave_into` with registers of another model.
 
 ### Only tested
-- Which kind of `Malformed` a refusal gives, the bits in a `PrivilegedChange`, and the words of each message.
+- Which kind of `Malformed` a refusal gives, apart from a `Frame`'s `add` of a lost set, the bits in a `PrivilegedChange`, and the words of each message.
 - That sets are saved in the order of their ids. That order decides which of them get the spare area, and so a frame's size and a level's limit.
 - That `leave` reports the same cause as `leave_into`, which it calls.
 - That small sets lower a limit only when some order of adding the named sets would otherwise be refused. A script tries every order, for every model and every choice of saved and named sets.

@@ -245,3 +245,57 @@ test "a write through one Frame leaves alone a set that was added through anothe
   expected.general[15] = 5
   expect regframe.restore(receipt, stack) == expected
 }
+
+fn vector_task() -> Registers {
+  var task = Registers.new(model)
+  task.write(:vector, 1, "sixteen bytes...")
+  task
+}
+
+// Rebuilds the header at 1664 as an older handler would, with no sets.
+fn wipe_header(edit stack: [u8]) {
+  stack[1668..1672].fill(0)
+  stack[1816..2048].fill(0)
+}
+
+test "a frame that's opened with its receipt refuses a lost set, even where there's no room" {
+  var stack = List.filled(2048, u8(0xaa))
+  receipt = regframe.save(vector_task(), edit stack, 2048)
+  var frame = regframe.open(receipt, stack)
+  wipe_header(edit stack)
+  if each(false, true) { frame = regframe.open(receipt, stack) }
+
+  before = stack
+  expect frame.add(edit stack, :vector, floor: each(0, 1664)) fails :lost_set(:vector)
+  expect stack == before
+  expect regframe.restore(receipt, stack) fails :lost_set(:vector)
+
+  // Other damage comes first.
+  stack[2047] = 1
+  expect frame.add(edit stack, :vector, floor: 0) fails :stray_bytes
+  expect regframe.open(receipt, stack) fails :stray_bytes
+}
+
+test "a frame that's opened by its address alone adds a lost set back, as README.md says" {
+  var stack = List.filled(2048, u8(0xaa))
+  receipt = regframe.save(vector_task(), edit stack, 2048)
+  wipe_header(edit stack)
+  var frame = Frame.open(model, stack, 1664)
+  frame.add(edit stack, :vector, floor: 0)
+  expect regframe.restore(receipt, stack) == Registers.new(model)
+}
+
+test "a frame that's opened with its receipt is added to and edited like any other" {
+  var stack = List.filled(2048, u8(0xaa)), expected = vector_task()
+  receipt = regframe.save(expected, edit stack, 2048)
+  var frame = regframe.open(receipt, stack)
+  before = stack
+  frame.add(edit stack, :vector, floor: 0)
+  expect stack == before
+
+  frame.add(edit stack, :matrix, floor: 0)
+  expect frame.address_of(:matrix, 0) == 1984
+  frame.write(edit stack, :matrix, 7, [1, 2, 3, 4, 5, 6, 7, 8])
+  expected.write(:matrix, 7, [1, 2, 3, 4, 5, 6, 7, 8])
+  expect regframe.restore(receipt, stack) == expected
+}

@@ -233,7 +233,7 @@ pub fn Nest.open(self, stack: [u8], level: Int) -> Frame fails NoSuchLevel | Mal
   }
 
   found = @find(level)
-  opened = Frame.open_saved(@model, stack, found.receipt.header, found.receipt.offsets)
+  opened = regframe.open(found.receipt, stack)
   found.check_limit(stack, level)
   opened
 }

@@ -186,6 +186,39 @@ pub fn a_saved_set_is_never_lost(
   restored.read(set, number) == forged[address..address + task.model.width_of(set)]
 }
 
+// Whatever the stack has become since a frame was opened with its receipt, if it's refused as
+// damaged or as having lost a set, it still is after any adds.
+pub fn no_add_hides_a_loss(
+  receipt: Receipt,
+  opened: [u8],
+  edit stack: [u8],
+  adds: [(RegisterSet, Size)],
+) -> Bool {
+  claim result
+
+  var frame = regframe.open(receipt, opened) catch _ { return true }
+  if not is_refused_as_malformed(receipt, stack) { return true }
+  for (set, floor) in adds {
+    invariant frame.header == receipt.header and frame.model() == receipt.model
+    invariant frame.saved == receipt.offsets and not regframe.is_intact(receipt, stack)
+
+    if not receipt.model.has(set) { continue }
+    before = format.check_frame(receipt.model, stack, receipt.header) catch _ { none }
+    frame.add(edit stack, set, floor) catch _ { continue }
+
+    // A frame has only one layout, which is the one that checking it gives.
+    after = format.check_frame(receipt.model, stack, receipt.header) catch _ { return false }
+    prove before is some(plan) and if after.keeps(receipt.offsets) { plan.keeps(receipt.offsets) }
+  }
+
+  is_refused_as_malformed(receipt, stack)
+}
+
+fn is_refused_as_malformed(receipt: Receipt, stack: [u8]) -> Bool {
+  _ = regframe.restore(receipt, stack) catch refusal { return refusal is regframe.Malformed(_) }
+  false
+}
+
 // Whatever bytes are on the stack when a frame is opened, and whatever they've become when it's
 // used, no call panics. The package's `must not panic` doesn't say that, since it lets a function
 // require anything of its caller. Here the calls have to meet what they require.
@@ -199,6 +232,7 @@ pub fn no_bytes_cause_a_panic(
   number: Size,
   value: [u8],
   floor: Size,
+  with_receipt: Bool,
 ) {
   require stack.size == opened.size, task.model == receipt.model
 
@@ -206,7 +240,7 @@ pub fn no_bytes_cause_a_panic(
 
   _ = regframe.restore(receipt, stack) catch _ {}
   regframe.restore_into(edit task, receipt, stack) catch _ {}
-  var frame = Frame.open(receipt.model, opened, receipt.header) catch _ { return }
+  var frame = open_either_way(receipt, opened, with_receipt) catch _ { return }
   frame.write_core(edit stack, register, frame.read_core(stack, register))
   if number < receipt.model.count_of(set) and value.size == receipt.model.width_of(set) {
     _ = frame.address_of(set, number)
@@ -214,6 +248,11 @@ pub fn no_bytes_cause_a_panic(
     frame.write(edit stack, set, number, value) catch _ {}
     frame.add(edit stack, set, floor) catch _ {}
   }
+}
+
+fn open_either_way(receipt: Receipt, stack: [u8], with_receipt: Bool) -> Frame {
+  if with_receipt { return regframe.open(receipt, stack) }
+  Frame.open(receipt.model, stack, receipt.header)
 }
 
 // `edit_set` lends a set's present values, and writing a register there is the same as `write`.
@@ -244,6 +283,7 @@ pub fn max_frame_size_is_enough(
   floor: Size,
   top: Int,
   sets: [RegisterSet],
+  with_receipt: Bool,
 ) {
   require top <= stack.size, floor + regframe.max_frame_size(task.model) <= top
 
@@ -251,9 +291,10 @@ pub fn max_frame_size_is_enough(
   claim format.differs_only_in(old stack, stack, floor, top)
 
   receipt = regframe.save(task, edit stack, top)
-  var frame = Frame.open(task.model, stack, receipt.header)
+  var frame = open_either_way(receipt, stack, with_receipt)
   for set in sets {
     invariant frame.header == receipt.header and frame.model() == task.model and frame.is_on(stack)
+    invariant frame.keeps(frame.saved)
 
     if task.model.has(set) { frame.add(edit stack, set, floor) }
   }

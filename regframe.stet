@@ -39,8 +39,8 @@ pub const privileged_mask: u64 = processor.privileged_mask
 
 pub const header_size = layout.header_size
 
-// What `restore` needs to know about a frame, and can't trust the frame to say. Keep it where the
-// handler can't reach it.
+// What `open` and `restore` need to know about a frame, and can't trust the frame to say. Keep it
+// where the handler can't reach it.
 pub data Receipt {
   model: Model,
 
@@ -48,7 +48,7 @@ pub data Receipt {
   // begin here if no set will be added. Otherwise it has to begin at the floor that `add` is given.
   start: Size,
 
-  // Where the header starts, which is what the handler needs in order to open the frame.
+  // Where the header starts, which is what an older handler is given.
   header: Size,
 
   // The task's status when it was interrupted.
@@ -158,6 +158,24 @@ internal inline fn write_frame(
     status: registers.status,
     offsets: plan.offsets(),
   }
+}
+
+// Checks a frame, for the kernel to hand to a handler. It's like `Frame.open`, but the Frame knows
+// which sets were saved, so its `add` refuses one that has been lost, before or after this call.
+pub fn open(receipt: Receipt, stack: [u8]) -> Frame fails Malformed {
+  claim never allocates
+  claim succeeds == any plan: Layout {
+    plan.model == receipt.model and format.is_frame(stack, receipt.header, plan)
+  }
+
+  claim if succeeds {
+    result.header == receipt.header
+      and result.model() == receipt.model
+      and result.saved == receipt.offsets
+      and result.is_on(stack)
+  }
+
+  Frame.open_saved(receipt.model, stack, receipt.header, receipt.offsets)
 }
 
 // Checks the whole frame, and returns the registers that the task resumes with.

@@ -5,8 +5,7 @@ import regframe { Frame, Model, Receipt, Registers }
 const model = Model { has_float: true, has_counter: true, vector_width: 32, matrix_width: 32 }
 
 // Copies vector 2 into row 0 of the matrix, and steps over the instruction.
-fn emulate(edit stack: [u8], header: Int, floor: Size) {
-  var frame = Frame.open(model, stack, header)
+fn emulate(edit frame: Frame, edit stack: [u8], floor: Size) {
   frame.add(edit stack, :matrix, floor)
   row = copy frame.read(stack, :vector, 2)
   frame.write(edit stack, :matrix, 0, row)
@@ -35,12 +34,14 @@ fn main() {
     "saved in {stack.size - receipt.start} bytes, of at most {regframe.max_frame_size(model)}"
   )
 
-  // A handler that runs on this stack would keep its own data below the floor.
-  emulate(edit stack, receipt.header, floor: 2048)
+  // The kernel opens the frame, and keeps the receipt. A handler that runs on this stack would keep
+  // its own data below the floor.
+  var frame = regframe.open(receipt, stack)
+  emulate(edit frame, edit stack, floor: 2048)
   resume(receipt, stack)
 
   // This handler asks for supervisor mode.
-  frame = Frame.open(model, stack, receipt.header)
+  frame = regframe.open(receipt, stack)
   frame.write_core(edit stack, :status, 0x100)
   resume(receipt, stack)
 
