@@ -171,7 +171,7 @@ A call panics if it names a register that the model lacks, adds or keeps room fo
 - That `leave` reports the same cause as `leave_into`, which it calls.
 - That small sets lower a limit only when some order of adding the named sets would otherwise be refused. A script tries every order, for every model and every choice of saved and named sets.
 
-The tests also compare the package with hand-worked frames, and with a separate plain version of the format, under one handler, under two that take turns, and in a nest. They flip each bit of three frames. One script runs every model with every choice of sets, and another fills nests that are up to 10,000 levels deep.
+The tests also compare the package with hand-worked frames, and with a separate plain version of the format, under one handler, under two that take turns, as saved sets are lost, and in a nest. They flip each bit of three frames. One script runs every model with every choice of sets, and another fills nests that are up to 10,000 levels deep.
 
 ## Speed
 These are from bench/main.stet, for the largest model on one x86-64 server. A plain copy of all its sets took 1,400 ns there.

@@ -238,6 +238,65 @@ test "two handlers that take turns agree with the plain version" (
   expect plain.matches(regframe.restore(receipt, stack))
 }
 
+type Opening = by_address | with_receipt | through_nest
+type Mishap = add(Opening, RegisterSet) | drop(RegisterSet) | reopen(Opening)
+
+// How far below the frame's end a set starts, or none if it's omitted.
+fn Plain.depth_of(self, name: RegisterSet) -> Int? {
+  frame = @frame()
+  frame.size - try frame.find_where(pair => pair.1 == :register(name, 0))
+}
+
+// A drop is an older handler rebuilding the frame without that set, which can move the others.
+test "frames that lose sets agree with the plain version, however they were opened" (
+  model: NarrowModel,
+  task_steps: List<Step>,
+  mishaps: List<Mishap>,
+) {
+  (task, saved) = run_task(model, task_steps)
+  var plain = copy saved, stack = List.filled(regframe.max_frame_size(model), old_byte)
+  var nest = Nest.new(model, floor: 0, top: stack.size, max_depth: 1)
+  _ = nest.enter(task, edit stack, room_for: plain.sets.keys())
+  receipt = regframe.save(task, edit stack, stack.size)  // This writes the same frame again.
+  header = receipt.header
+  var frames = [
+    Frame.open(model, stack, header),
+    regframe.open(receipt, stack),
+    nest.open(stack, 1),
+  ]
+  for mishap in mishaps {
+    match mishap {
+      :add(opening, name) => if plain.sets.has(name) {
+        edit frame = frames[Int(opening)]
+        if opening is not :by_address and saved.order.has(name) and not plain.order.has(name) {
+          expect frame.add(edit stack, name, floor: 0) fails :lost_set(lost) and lost == name
+        } else {
+          frame.add(edit stack, name, floor: 0)
+          plain.order.push_unique(name)
+        }
+      }
+      :drop(name) => if edit plain.sets.get(name) is some(set) {
+        set.bytes.fill(set.initial)
+        plain.order.retain(other => other != name)
+        stack = plain.stack(stack.size, header)
+      }
+      :reopen(:by_address) => frames[0] = Frame.open(model, stack, header)
+      :reopen(:with_receipt) => frames[1] = regframe.open(receipt, stack)
+      :reopen(:through_nest) => if header + 384 - plain.frame().size >= nest.limit(1) {
+        frames[2] = nest.open(stack, 1)
+      }
+    }
+
+    expect stack == plain.stack(stack.size, header)
+  }
+
+  if saved.order.all(name => plain.depth_of(name) == saved.depth_of(name)) {
+    expect plain.matches(regframe.restore(receipt, stack))
+  } else {
+    expect regframe.restore(receipt, stack) fails :lost_set(_)
+  }
+}
+
 // The orders give padding in each area, free space in the header, and a full directory.
 test "a flipped bit changes only the register that it's in, or else the frame is refused" {
   model = Model { has_float: true, has_counter: true, vector_width: 16, matrix_width: 8 }
