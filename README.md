@@ -1,7 +1,7 @@
 # regframe
 Saves an interrupted task's registers in a compact frame on its stack, with only the register sets that are in use. A handler can read and edit them where they lie, and add a set that was omitted. Restoring checks the whole frame first. A nest keeps the frames of nested interrupts apart. It's for a kernel or an emulator of the invented processor below.
 
-Add it to a project with `stet add PATH_TO_THIS_FOLDER cpu/regframe`.
+Add it to a project with `stet add PATH_TO_THIS_FOLDER cpu/regframe`. A program that says `must not panic` can be released with it, if its own code shows that its arguments are valid, as those in test/kernels do.
 
 ```stet
 import cpu/regframe { Model, Registers }
@@ -171,7 +171,7 @@ A call panics if it names a register that the model lacks, adds or keeps room fo
 - That `leave` reports the same cause as `leave_into`, which it calls.
 - That small sets lower a limit only when some order of adding the named sets would otherwise be refused. A script tries every order, for every model and every choice of saved and named sets.
 
-The tests also compare the package with hand-worked frames, and with a separate plain version of the format, under one handler, under two that take turns, as saved sets are lost, and in a nest. They flip each bit of three frames. One script runs every model with every choice of sets, and another fills nests that are up to 10,000 levels deep.
+The tests also compare the package with hand-worked frames, and with a separate plain version of the format, under one handler, under two that take turns, as saved sets are lost, and in a nest. They flip each bit of three frames. One script runs every model with every choice of sets, another fills nests that are up to 10,000 levels deep, and a third releases programs that add the package and say `must not panic`.
 
 ## Speed
 These are from bench/main.stet, for the largest model on one x86-64 server. A plain copy of all its sets took 1,400 ns there.

@@ -11,6 +11,9 @@ import ./processor
 import ./registers
 import ./transfer
 
+// No `proved require` in this package's code may call a function. If one does, a user's release
+// can't show that the code around it never panics, so make that condition part of the function's
+// claims instead. test/release_kernels.sh checks this.
 must not panic
 
 pub type Model = processor.Model
@@ -141,10 +144,12 @@ internal inline fn write_frame(
   header: Int,
 ) -> Receipt {
   proved require 0 <= header + plan.overflow_start, header + header_size <= stack.size
-  proved require header % 64 == 0, plan.model == registers.model, plan.is_unpadded()
-  proved require every set: RegisterSet { plan.has(set) == not registers.is_initial(set) }
+  proved require header % 64 == 0, plan.model == registers.model
 
-  claim format.is_frame(stack, header, plan) and format.holds(stack, header, plan, registers)
+  claim if plan.is_unpadded() and transfer.has_sets_in_use(plan, registers) {
+    format.is_frame(stack, header, plan) and format.holds(stack, header, plan, registers)
+  }
+
   claim format.differs_only_in(old stack, stack, header + plan.overflow_start, header + header_size)
 
   start = header + plan.overflow_start

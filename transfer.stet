@@ -12,7 +12,7 @@ pub fn layout_for(registers: Registers) -> Layout {
   claim result.model == registers.model and result.is_unpadded()
 
   // A set is omitted exactly when it holds its initial state.
-  claim every set: RegisterSet { result.has(set) == not registers.is_initial(set) }
+  claim has_sets_in_use(result, registers)
 
   var plan = Layout.new(registers.model)
   for position, set in RegisterSet.all {
@@ -30,9 +30,9 @@ pub fn layout_for(registers: Registers) -> Layout {
 // Writes all of the frame that isn't a register.
 pub fn write_directory(edit stack: [u8], header: Int, plan: Layout) {
   proved require 0 <= header + plan.overflow_start, header + header_size <= stack.size
-  proved require header % 64 == 0, plan.is_unpadded()
+  proved require header % 64 == 0
 
-  claim format.is_frame(stack, header, plan)
+  claim if plan.is_unpadded() { format.is_frame(stack, header, plan) }
   claim format.differs_only_in(old stack, stack, header, header + header_size)
 
   stack.store_le32(header, format.magic)
@@ -46,7 +46,7 @@ pub fn write_directory(edit stack: [u8], header: Int, plan: Layout) {
       header + header_size,
     )
     invariant every done: RegisterSet {
-      if Int(done) < position { format.is_listed(stack, header, plan, done) }
+      if plan.is_unpadded() and Int(done) < position { format.is_listed(stack, header, plan, done) }
     }
 
     if not plan.has(set) { continue }
@@ -76,11 +76,17 @@ pub fn write_core(edit stack: [u8], header: Int, registers: Registers) {
 }
 
 pub fn write_sets(edit stack: [u8], header: Int, plan: Layout, registers: Registers) {
-  proved require format.is_frame(stack, header, plan), format.holds_core(stack, header, registers)
+  proved require 0 <= header + plan.overflow_start, header + header_size <= stack.size
   proved require plan.model == registers.model
-  proved require every set: RegisterSet { plan.has(set) == not registers.is_initial(set) }
 
-  claim format.is_frame(stack, header, plan) and format.holds(stack, header, plan, registers)
+  spec is_ready = format.is_frame(old stack, header, plan)
+    and format.holds_core(old stack, header, registers)
+    and has_sets_in_use(plan, registers)
+
+  claim if is_ready {
+    format.is_frame(stack, header, plan) and format.holds(stack, header, plan, registers)
+  }
+
   claim format.differs_only_in(old stack, stack, header + plan.overflow_start, header + header_size)
 
   for position, set in RegisterSet.all {
@@ -90,14 +96,20 @@ pub fn write_sets(edit stack: [u8], header: Int, plan: Layout, registers: Regist
       header + plan.overflow_start,
       header + header_size,
     )
-    invariant format.is_frame(stack, header, plan) and format.holds_core(stack, header, registers)
+    invariant if is_ready {
+      format.is_frame(stack, header, plan) and format.holds_core(stack, header, registers)
+    }
+
     invariant every done: RegisterSet {
-      if Int(done) < position { format.holds_set(stack, header, plan, registers, done) }
+      if is_ready and Int(done) < position {
+        format.holds_set(stack, header, plan, registers, done)
+      }
     }
 
     if not plan.has(set) { continue }
-    slot = plan.slot(set)
-    stack[header + slot.start..header + slot.end].copy_from(registers.bank(set))
+    start = header + plan.slot(set).start
+    bank = registers.bank(set)
+    stack[start..start + bank.size].copy_from(bank)
   }
 }
 
@@ -115,12 +127,14 @@ pub fn read_core(edit target: Registers, stack: [u8], header: Int) {
 
 pub fn read_sets(edit target: Registers, stack: [u8], header: Int, plan: Layout) {
   proved require 0 <= header + plan.overflow_start, header + header_size <= stack.size
-  proved require target.model == plan.model, format.holds_core(stack, header, target)
+  proved require target.model == plan.model
 
-  claim format.holds(stack, header, plan, target)
+  claim if format.holds_core(stack, header, old target) {
+    format.holds(stack, header, plan, target)
+  }
 
   for position, set in RegisterSet.all {
-    invariant target.model == plan.model and format.holds_core(stack, header, target)
+    invariant target.model == plan.model and target.has_same_core(old target)
     invariant every done: RegisterSet {
       if Int(done) < position { format.holds_set(stack, header, plan, target, done) }
     }
@@ -132,4 +146,11 @@ pub fn read_sets(edit target: Registers, stack: [u8], header: Int, plan: Layout)
       target.reset(set)
     }
   }
+}
+
+// The rest of this file is only for claims.
+
+// Whether a layout has just the sets that don't hold their initial state.
+pub spec fn has_sets_in_use(plan: Layout, registers: Registers) -> Bool {
+  every set: RegisterSet { plan.has(set) == not registers.is_initial(set) }
 }
