@@ -299,3 +299,26 @@ test "a frame that's opened with its receipt is added to and edited like any oth
   expected.write(:matrix, 7, [1, 2, 3, 4, 5, 6, 7, 8])
   expect regframe.restore(receipt, stack) == expected
 }
+
+test "a floor below 0 counts as 0" {
+  var stack = List.filled(2048, u8(0xaa))
+  receipt = regframe.save(Registers.new(model), edit stack, 512)
+  expect receipt.header == 128
+  var frame = if each(true, false) {
+    regframe.open(receipt, stack)
+  } else {
+    Frame.open(model, stack, 128)
+  }
+
+  floor = each(-128, -1, Int.min_value())
+  frame.add(edit stack, :float, floor)
+  expect frame.address_of(:float, 0) == 384
+
+  before = stack
+  expect frame.add(edit stack, :vector, floor) fails NoRoom { missing: 128 }
+  expect stack == before
+
+  frame.add(edit stack, :matrix, floor)
+  frame.add(edit stack, :counter, floor)
+  expect frame.start() == 96 and regframe.restore(receipt, stack) == Registers.new(model)
+}

@@ -177,6 +177,16 @@ test "a limit that would be below address 0 is counted from the floor" {
   expect nest.enter(task(1, [:vector]), edit stack, lowest_used: 1) fails NoRoom { missing: 896 }
 }
 
+test "a nest's floor counts as 0 if it's below that" {
+  floor = each(-1000, -1, Int.min_value())
+  var nest = Nest.new(model, floor, top: 512, max_depth: 8), stack = new_stack()
+  expect nest.floor == 0
+  _ = nest.enter(task(0), edit stack)
+  expect nest.places() == [(128, 128)]
+  expect nest.enter(task(0), edit stack) fails NoRoom { missing: 256 }
+  expect nest.leave(stack) == task(0)
+}
+
 test "a greatest depth that the stack can't reach costs nothing" {
   var nest = Nest.new(model, floor: 128, top: 2048, max_depth: 1 << 56), stack = new_stack()
   for level in 1..=5 { expect nest.enter(task(1), edit stack) == level }
