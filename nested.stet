@@ -2,7 +2,7 @@
 import ./format { differs_only_in }
 import ./layout { Layout }
 import ./nest as nesting { Level, Nest }
-import ./processor { RegisterSet }
+import ./processor { Model, RegisterSet }
 import ./regframe { is_intact }
 import ./registers { Registers }
 import ./frame { CoreRegister }
@@ -66,6 +66,27 @@ pub fn make(edit nest: Nest, edit stack: [u8], call: Call) {
   } catch _ {}
 }
 
+// Whatever floor a nest is made with, nothing panics, or writes below that floor or above the top.
+pub fn any_floor_is_safe(
+  model: Model,
+  floor: Int,
+  top: Int,
+  max_depth: Size,
+  edit stack: [u8],
+  calls: [Call],
+) {
+  claim never panics
+  claim differs_only_in(old stack, stack, floor, top)
+
+  var nest = Nest.new(model, floor, top, max_depth)
+  for call in calls {
+    invariant floor <= nest.floor and nest.top == top
+    invariant differs_only_in(old stack, stack, floor, top)
+
+    make(edit nest, edit stack, call)
+  }
+}
+
 fn is_aimed_at(call: Call, number: Int) -> Bool {
   match call {
     :add(level, _) | :write(level, _, _, _) | :write_core(level, _, _) => level == number
@@ -119,7 +140,7 @@ pub fn no_add_hides_a_levels_loss(
   opened: [u8],
   edit stack: [u8],
   level: Int,
-  adds: [(RegisterSet, Size?)],
+  adds: [(RegisterSet, Int?)],
 ) {
   proved require nest.has_level(level)
 

@@ -26,7 +26,7 @@ pub fn any_sets_keep_the_older_header(
   edit stack: [u8],
   top: Int,
   added: [RegisterSet],
-  floor: Size,
+  floor: Int,
 ) -> Bool {
   spec header = (top - 384) / 64 * 64
 

@@ -21,7 +21,7 @@ pub fn adding_changes_no_register(
   receipt: Receipt,
   edit stack: [u8],
   set: RegisterSet,
-  floor: Size,
+  floor: Int,
 ) -> Bool {
   require receipt.model.has(set)
 
@@ -42,7 +42,7 @@ pub fn adding_moves_no_register(
   edit stack: [u8],
   header: Int,
   added: RegisterSet,
-  floor: Size,
+  floor: Int,
   set: RegisterSet,
   number: Size,
 ) -> Bool {
@@ -93,7 +93,7 @@ pub fn a_handler_reads_anothers_edit(
   receipt: Receipt,
   edit stack: [u8],
   set: RegisterSet,
-  floor: Size,
+  floor: Int,
   number: Size,
   value: [u8],
 ) -> Bool {
@@ -192,7 +192,7 @@ pub fn no_add_hides_a_loss(
   receipt: Receipt,
   opened: [u8],
   edit stack: [u8],
-  adds: [(RegisterSet, Size)],
+  adds: [(RegisterSet, Int)],
 ) -> Bool {
   claim result
 
@@ -220,8 +220,8 @@ fn is_refused_as_malformed(receipt: Receipt, stack: [u8]) -> Bool {
 }
 
 // Whatever bytes are on the stack when a frame is opened, and whatever they've become when it's
-// used, no call panics. The package's `must not panic` doesn't say that, since it lets a function
-// require anything of its caller. Here the calls have to meet what they require.
+// used, no call panics, whatever the floor. The package's `must not panic` doesn't say that, since
+// it lets a function require anything of its caller. Here the calls have to meet what they require.
 pub fn no_bytes_cause_a_panic(
   receipt: Receipt,
   opened: [u8],
@@ -231,7 +231,7 @@ pub fn no_bytes_cause_a_panic(
   set: RegisterSet,
   number: Size,
   value: [u8],
-  floor: Size,
+  floor: Int,
   with_receipt: Bool,
 ) {
   require stack.size == opened.size, task.model == receipt.model

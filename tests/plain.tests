@@ -238,6 +238,34 @@ test "two handlers that take turns agree with the plain version" (
   expect plain.matches(regframe.restore(receipt, stack))
 }
 
+// The stack is nearly full, so many of the sets would start below address 0.
+test "adding with any floor agrees with the plain version" (
+  model: NarrowModel,
+  task_steps: List<Step>,
+  slack: u8,
+  adds: List<(RegisterSet, Int)>,
+) {
+  var (task, plain) = run_task(model, task_steps)
+  var stack = List.filled(plain.frame().size.round_up(64) + slack, old_byte)
+  receipt = regframe.save(task, edit stack, stack.size)
+  var frame = regframe.open(receipt, stack)
+  for (name, floor) in adds {
+    if not plain.sets.has(name) { continue }
+    var grown = copy plain
+    grown.order.push_unique(name)
+    start = receipt.header + 384 - grown.frame().size
+    if (0 <= start and floor <= start) or grown.frame().size == plain.frame().size {
+      frame.add(edit stack, name, floor)
+      plain = grown
+    } else {
+      expect frame.add(edit stack, name, floor) fails regframe.NoRoom(short)
+        and short.missing == (max(floor, 0).checked_sub(start) else Int.max_value())
+    }
+
+    expect stack == plain.stack(stack.size, receipt.header)
+  }
+}
+
 type Opening = by_address | with_receipt | through_nest
 type Mishap = add(Opening, RegisterSet) | drop(RegisterSet) | reopen(Opening)
 
@@ -482,6 +510,8 @@ fn PlainNest.change(edit self, nest: Nest, edit stack: [u8], number: Int, change
 
 type LevelNumber = Int where 0 <= it <= greatest_depth
 
+type NestFloor = Int where -256 <= it < 256
+
 type Event =
   | enter(List<Step>, List<RegisterSet>, i8?)
   | change(LevelNumber, List<Change>)
@@ -491,7 +521,7 @@ type Event =
 // The first levels are entered at once, so that most events find several there.
 test "a nest agrees with the plain version" (
   model: NarrowModel,
-  floor: u8,
+  floor: NestFloor,
   top_gap: i8,
   first_levels: List<(List<Step>, List<RegisterSet>)>,
   events: List<Event>,
@@ -499,7 +529,7 @@ test "a nest agrees with the plain version" (
   var stack = List.filled(2 * regframe.max_frame_size(model) + 1024, old_byte)
   top = stack.size - 64 - top_gap
   var nest = Nest.new(model, floor, top, greatest_depth)
-  var plain = PlainNest { floor, top, stack }
+  var plain = PlainNest { floor: max(floor, 0), top, stack }
   for (steps, named) in first_levels { plain.enter(edit nest, edit stack, steps, named, none) }
   for event in events {
     match event {
