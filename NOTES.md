@@ -3,6 +3,7 @@
 ## Open questions about the spec
 SPEC.md is a brief, so these were decided here. README.md has the processor and the format.
 - **What if named sets each fit in the spare area, but not all together?** The ticket that stopped keeping room for such sets would keep none, and the last to be added could then be refused, against rule 14. Matrix (64 bytes), float (128) and counter (32) are an example. So if some order of adding them would push one out, even by padding, every named set that's omitted lowers the limit, as it did before that ticket. The alternative is to keep only what the worst order needs, which is 128 bytes there and not 256, but takes a rule that's harder to work out by hand.
+- **How short is the stack, if the floor is near the greatest Int?** No floor may cause a panic, but for something that would start below address 0, the number of bytes may not fit in an Int. `NoRoom` then gives the greatest Int.
 - **Which processor?** The spec names no registers. The five optional sets, their sizes, their initial states and the privileged bits are all invented here.
 - **Where does an added set go?** The overflow area lies below the header and grows down, as the stack does, so nothing that's in the frame moves. The handler says how far down the stack is free.
 - **Privileged bits are compared with what?** With their value when the task was interrupted. That's in a receipt that the caller keeps, since a handler can rewrite anything in the frame.
@@ -28,6 +29,7 @@ SPEC.md is a brief, so these were decided here. README.md has the processor and 
 17. Below its frame's start, rounded down to 64, a level takes no more of my stack than the sizes of the named sets that it omits, each rounded up to 64. One that names no set takes nothing there.
 18. Keeping room changes neither a frame's bytes nor where in it a saved or added set goes.
 19. No add through a nest, or through a frame opened by a nest or with a receipt, lets a frame that has lost a saved set be restored.
+20. No floor makes a call panic, or write outside my stack.
 
 ## Other rules
 - A handler's write to a privileged bit is let into the frame, and is refused only when the frame is restored.

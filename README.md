@@ -41,7 +41,7 @@ demo/main.stet goes further, with two frames that are refused. Build it with `st
 | `frame.add(edit stack, set, floor)` | Adds an omitted set in its initial state, growing the frame no lower than `floor`. Fails with `Malformed`, then `Malformed.lost_set` if that set was saved and is gone, then `NoRoom`. |
 | `max_frame_size(model)` | Says how much stack is enough for any frame. |
 
-An address is an index into `stack`, so that slice should start at a multiple of 64. A handler that runs on the same stack has to keep its own data below `floor`. If handlers can be interrupted, use a nest, since `receipt.start` is too high for a nested frame once a set has been added below it. Naming a register that the model lacks, or giving a value of the wrong width, is the caller's mistake and panics. `model.count_of(set)` and `model.width_of(set)` say what's there.
+An address is an index into `stack`, so that slice should start at a multiple of 64. A handler that runs on the same stack has to keep its own data below `floor`. A floor below 0 counts as 0, here and in a nest, and `NoRoom` then counts from 0 too. If handlers can be interrupted, use a nest, since `receipt.start` is too high for a nested frame once a set has been added below it. Naming a register that the model lacks, or giving a value of the wrong width, is the caller's mistake and panics. `model.count_of(set)` and `model.width_of(set)` say what's there.
 
 ## Nesting interrupts
 A `Nest` saves each interrupt as a *level*, counting from 1, outermost first. The kernel keeps it out of the handlers' reach, and it can't be copied. Each level has a *limit*, which is the lowest address that its frame may grow to. Its handler's data and any inner level lie below that.
@@ -138,10 +138,10 @@ A frame that has lost a set can still be well formed. So the receipt says where 
 - A write to a set, `pc`, `status` or a general register changes that register alone, and is restored unless it changes a privileged bit. Adding a set changes no register.
 - In `Registers`, `write` changes one register, `reset` changes one set, and writing a register through `edit_set` is the same as `write`.
 - The sets' sizes, their places and what counts as well formed match the two tables above. documented.stet and older_header.stet state those in numbers of their own.
-- No bytes on the stack can cause a panic. `save`, `open`, `Frame.open`, `read` and `add` never allocate, in a native build.
+- No bytes on the stack, and no floor, can cause a panic. `save`, `open`, `Frame.open`, `read` and `add` never allocate, in a native build.
 
 These are proved of a nest. Here a *call* is one of the nest's own, or opening a level and at once writing a register in it.
-- Whatever is on the stack, no call changes another level's bytes, or any outside the floor and the top. No call moves a level, and no bytes on the stack make one panic. If no level overran before a call, none does after it.
+- Whatever is on the stack, no call changes another level's bytes, or any outside the floor and the top. No call moves a level, and neither the floor nor any bytes on the stack make one panic. If no level overran before a call, none does after it.
 - Whatever calls are made before it's left, a level comes back with exactly its registers and the edits made to them, unless an edit changed a privileged bit or an outer level had already overrun.
 - If a level is damaged or has lost a saved set, no adds through the nest, or through a `Frame` that it opened, let it be restored.
 - Leaving removes just the innermost level, and unwinding just the deeper ones, so none comes back twice.
@@ -149,7 +149,7 @@ These are proved of a nest. Here a *call* is one of the nest's own, or opening a
 - Whatever is on the stack, no level resumes with other privileged bits than it was entered with, or while any level overruns its limit.
 - A level's header and limit are where "Nesting interrupts" puts them. The room that's kept below its frame is at most the sizes of the named sets that it omits, each rounded up to 64. If it names no set, its limit is its frame's start, rounded down to 64.
 - Each call succeeds exactly when none of the causes in its row of that section's table applies, and a refusal leaves the nest, the stack and the registers as they were.
-- `enter`, `open`, `add` and `leave_into` report the first cause, and `NoRoom` and `Overrun` give exact numbers.
+- `enter`, `open`, `add` and `leave_into` report the first cause, and `NoRoom` and `Overrun` give exact numbers, up to the greatest Int.
 - `enter`, `open` and `add` never allocate, in a native build.
 
 ### Where the proofs stop
@@ -163,7 +163,7 @@ These are proved of a nest. Here a *call* is one of the nest's own, or opening a
 - A `Frame` from `Frame.open` can't know what was saved. If damage removes a saved set, its `add` can put that back in the same place, and the frame is then restored with the set's values reset. So open a frame with its receipt, or through a nest.
 
 ### Checked at run time
-A call panics if it names a register that the model lacks, adds or keeps room for a set that it lacks, or gives a value of the wrong width. So does a `Frame`'s read or write on a stack that ends before the frame does, and `restore_into`, `enter` or `leave_into` with registers of another model.
+A call panics if it names a register that the model lacks, adds or keeps room for a set that it lacks, or gives a value of the wrong width. So does a `Frame`'s read or write on a stack that ends before the frame does, and `restore_into`, `enter` or `leave_into` with registers of another model. So does `Nest.new` with a `max_depth` below 0 or above 2^56.
 
 ### Only tested
 - Which kind of `Malformed` a refusal gives, apart from a `Frame`'s `add` of a lost set, the bits in a `PrivilegedChange`, and the words of each message.

@@ -322,3 +322,13 @@ test "a floor below 0 counts as 0" {
   frame.add(edit stack, :counter, floor)
   expect frame.start() == 96 and regframe.restore(receipt, stack) == Registers.new(model)
 }
+
+test "a floor far above the stack is refused, by no more than the greatest Int" {
+  var stack = List.filled(512, u8(0xaa))
+  var frame = regframe.open(regframe.save(Registers.new(model), edit stack, 512), stack)
+  most = Int.max_value()
+  frame.add(edit stack, :float, floor: most)
+  expect frame.add(edit stack, :vector, floor: most - 129) fails NoRoom(short)
+    and short.missing == most - 1
+  expect frame.add(edit stack, :vector, floor: most) fails NoRoom(short) and short.missing == most
+}

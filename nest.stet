@@ -18,7 +18,7 @@ internal data Level { receipt: Receipt, limit: Size }
 // same one. It's unique because a copy could restore a level a second time.
 pub unique type Nest {
   pub readonly model: Model,
-  pub readonly floor: Size,
+  pub readonly floor: Int,
   pub readonly top: Int,
   pub readonly max_depth: Size,
   pub readonly depth: Size = 0,
@@ -26,7 +26,7 @@ pub unique type Nest {
   // Only the first `depth` are in use. The rest are made in advance, so entering never allocates.
   levels: List<Level>,
 }
-  claim @depth <= @max_depth and @depth <= @levels.size
+  claim 0 <= @floor and @depth <= @max_depth and @depth <= @levels.size
 
   // The levels run out only when the depth or the room does.
   claim @levels.size == @max_depth or @top - @floor < header_size * (@levels.size + 1)
@@ -76,19 +76,22 @@ Overrun is Shown {
   fn text(self) -> Text { "level {@level} overruns its limit by {@bytes} bytes" }
 }
 
-// Makes an empty nest, whose frames will lie between `floor` and `top`.
-pub fn Nest.new(model: Model, floor: Size, top: Int, max_depth: Size) -> Nest {
-  claim result.model == model and result.floor == floor and result.top == top
+// Makes an empty nest, whose frames will lie between `floor` and `top`. A floor below 0 counts
+// as 0.
+pub fn Nest.new(model: Model, floor: Int, top: Int, max_depth: Size) -> Nest {
+  claim result.model == model and result.floor == max(floor, 0) and result.top == top
   claim result.max_depth == max_depth and result.depth == 0
 
+  lowest = max(floor, 0)
+
   // However great `max_depth` is, each level needs room for a header.
-  capacity = if top < floor { 0 } else { min(max_depth, (top - floor) / header_size) }
+  capacity = if top < lowest { 0 } else { min(max_depth, (top - lowest) / header_size) }
   unused = Level {
     receipt: Receipt { model, start: 0, header: 0, status: 0, offsets: [0; processor.set_count] },
     limit: 0,
   }
 
-  Nest { model, floor, top, max_depth, levels: List.filled(capacity, unused) }
+  Nest { model, floor: lowest, top, max_depth, levels: List.filled(capacity, unused) }
 }
 
 // Where a level's header starts.
@@ -136,7 +139,7 @@ pub fn Nest.enter(
   } else if below < 0 or below > stack.size {
     fails OutsideStack(outside) and outside.top == below
   } else if new_limit < @floor {
-    fails NoRoom(short) and short.missing == @floor - new_limit
+    fails NoRoom(short) and short.missing == min(@floor - new_limit, Int.max_value())
   } else {
     succeeds
   }
@@ -176,7 +179,7 @@ pub fn Nest.enter(
   header = layout.align_down(top - header_size, header_alignment)
   limit =
     layout.align_down(header + plan.overflow_start, header_alignment) - room_to_add(plan, room_for)
-  if limit < @floor { fail NoRoom { missing: @floor - limit } }
+  if limit < @floor { fail NoRoom { missing: @floor.saturating_sub(limit) } }
 
   receipt = regframe.write_frame(registers, plan, edit stack, header)
   @levels[@depth] = Level { receipt, limit }

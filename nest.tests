@@ -187,6 +187,15 @@ test "a nest's floor counts as 0 if it's below that" {
   expect nest.leave(stack) == task(0)
 }
 
+test "a floor far above the stack refuses an entry, by no more than the greatest Int" {
+  most = Int.max_value()
+  var nest = Nest.new(model, floor: most, top: 2048, max_depth: 8), stack = new_stack()
+  expect nest.floor == most
+  expect nest.enter(task(1), edit stack) fails NoRoom(short) and short.missing == most - 1664
+  expect nest.enter(task(1), edit stack, lowest_used: 0) fails NoRoom(short)
+    and short.missing == most
+}
+
 test "a greatest depth that the stack can't reach costs nothing" {
   var nest = Nest.new(model, floor: 128, top: 2048, max_depth: 1 << 56), stack = new_stack()
   for level in 1..=5 { expect nest.enter(task(1), edit stack) == level }

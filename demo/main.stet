@@ -5,7 +5,7 @@ import regframe { Frame, Model, Receipt, Registers }
 const model = Model { has_float: true, has_counter: true, vector_width: 32, matrix_width: 32 }
 
 // Copies vector 2 into row 0 of the matrix, and steps over the instruction.
-fn emulate(edit frame: Frame, edit stack: [u8], floor: Size) {
+fn emulate(edit frame: Frame, edit stack: [u8], floor: Int) {
   frame.add(edit stack, :matrix, floor)
   row = copy frame.read(stack, :vector, 2)
   frame.write(edit stack, :matrix, 0, row)

@@ -18,7 +18,7 @@ fn handle(edit frame: Frame, edit stack: [u8]) {
   require frame.model() == model, frame.end() <= stack.size
 
   frame.write_core(edit stack, :pc, frame.read_core(stack, :pc) +% 4)
-  frame.add(edit stack, :float, floor: frame.start())
+  frame.add(edit stack, :float, floor: frame.start() - 256)
   frame.write(edit stack, :float, 0, "float #0")
   _ = frame.read(stack, :float, 0)
   if frame.has(:float) { _ = frame.address_of(:float, 0) }
