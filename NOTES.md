@@ -50,6 +50,7 @@ SPEC.md is a brief, so these were decided here. README.md has the processor and 
 - The format doesn't guard an added set's entry, so damage to it goes unnoticed if it leaves a well-formed frame. If the last entry is lost, and was for all-zero masks in the spare area, they come back with all bits set. And where two sets have the same size, one flipped bit can turn the added one into the other.
 - `has`, `start` and `address_of` don't look at the stack, and report a frame as that `Frame` last knew it. A frame that's saved by hand at such a start can overwrite an added set, so nested frames belong in a nest.
 - Only a nest gives restoring a floor. With `restore`, a hand-written entry can put the bytes that lie below the frame in the task's registers.
+- Nothing clears the stack, since that would slow each interrupt. So in a nest, a hand-written entry can give a task an earlier one's registers, from the room that was kept for it.
 - A level that has lost a saved set can be opened and added to, but adding that set back is refused with `lost_set`. It could land where it was saved, and the level would then come back with that set silently reset, against rule 13.
 - Opening a level gives a `Frame` that isn't bound by the limit. Its `add` goes by the floor that it's given, and an overrun is noticed on leaving. It mustn't be used once its level is gone.
 - Leaving is refused with `outside_stack` if the stack ends before an outer level's header does, since that level can't be checked for an overrun.

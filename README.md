@@ -158,6 +158,7 @@ These are proved of a nest. Here a *call* is one of the nest's own, or opening a
 - The caller has to keep the receipt from the handler, give a `floor` above its own data and any nested frame, and start `stack` at a multiple of 64. Nothing checks those.
 - The caller has to keep a nest from the handlers, always give it the same stack, and say where a running handler's data ends. That a level comes back exactly, and that its room is there, is proved while the stack's frames are only changed through the nest. A `Frame`'s own `add` isn't a call of the nest's, and nor is a write through a `Frame` whose level has since overrun or gone.
 - Only a nest gives restoring a floor. With `restore`, a handler that writes an entry by hand can make its set out of the bytes below the frame, so `stack` should hold nothing there that the task mustn't see.
+- Restoring, leaving, unwinding and entering don't clear the stack, so a task's registers stay there after it resumes or is dropped. In a nest too, the room that's kept for a level can hold an earlier task's registers. If a handler writes a set's entry by hand, the level resumes with them, since that can't be told from an add and an edit. A kernel has to clear those bytes itself if they're secret.
 - Damage to a register's bytes can't be told from an edit. So an older handler's stack has to start below the whole frame, and not just below the header, or it will overwrite a set unnoticed.
 - Damage to an added set's entry goes unnoticed if it leaves a well-formed frame, since the receipt doesn't know of that set. NOTES.md has examples.
 - A `Frame` from `Frame.open` can't know what was saved. If damage removes a saved set, its `add` can put that back in the same place, and the frame is then restored with the set's values reset. So open a frame with its receipt, or through a nest.

@@ -276,6 +276,24 @@ test "an entry that's written by hand can't reach below the limit" {
   expect nest.add(edit stack, 1, :float) fails :bad_magic
 }
 
+// Nothing clears the stack, as README.md says.
+test "kept room holds an earlier task's registers, which only a hand-written entry brings back" {
+  var nest = roomy_nest(), stack = new_stack(), v = task(0)
+  v.write(:vector, 1, "sixteen bytes...")
+  _ = nest.enter(v, edit stack)
+  if each(true, false) { _ = nest.leave(stack) } else { nest.unwind(0) }
+  _ = nest.enter(task(0), edit stack, room_for: [:vector])
+  expect nest.places() == [(1664, 1408)] and stack[1424..1440] == "sixteen bytes...".bytes
+
+  if each(true, false) {
+    nest.add(edit stack, 1, :vector)
+    expect nest.leave(stack) == task(0)
+  } else {
+    write_vectors_entry(edit stack, 1664)
+    expect nest.leave(stack) == v
+  }
+}
+
 test "a level resumes with its own privileged bits, and not with another level's" {
   var nest = new_nest(), stack = new_stack(), a = task(1), b = task(2), live = task(9, [:mask])
   a.status = 0x100
