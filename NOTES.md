@@ -2,7 +2,6 @@
 
 ## Open questions about the spec
 SPEC.md is a brief, so these were decided here. README.md has the processor and the format.
-- **What if named sets each fit in the spare area, but not all together?** The ticket that stopped keeping room for such sets would keep none, and the last to be added could then be refused, against rule 14. Matrix (64 bytes), float (128) and counter (32) are an example. So if some order of adding them would push one out, even by padding, every named set that's omitted lowers the limit, as it did before that ticket. The alternative is to keep only what the worst order needs, which is 128 bytes there and not 256, but takes a rule that's harder to work out by hand.
 - **How short is the stack, if the floor is near the greatest Int?** No floor may cause a panic, but for something that would start below address 0, the number of bytes may not fit in an Int. `NoRoom` then gives the greatest Int.
 - **Which processor?** The spec names no registers. The five optional sets, their sizes, their initial states and the privileged bits are all invented here.
 - **Where does an added set go?** The overflow area lies below the header and grows down, as the stack does, so nothing that's in the frame moves. The handler says how far down the stack is free.
@@ -54,3 +53,7 @@ SPEC.md is a brief, so these were decided here. README.md has the processor and 
 - A level that has lost a saved set can be opened and added to, but adding that set back is refused with `lost_set`. It could land where it was saved, and the level would then come back with that set silently reset, against rule 13.
 - Opening a level gives a `Frame` that isn't bound by the limit. Its `add` goes by the floor that it's given, and an overrun is noticed on leaving. It mustn't be used once its level is gone.
 - Leaving is refused with `outside_stack` if the stack ends before an outer level's header does, since that level can't be checked for an overrun.
+- Small named sets that could push one another out of the spare area all lower the limit, and not just by what the worst order of adding needs.
+- A set that wasn't named may take a named one's room, and the named one is then refused.
+- An older handler's stack has to start below the whole frame. Nothing notices if it overwrites a set.
+- A receipt doesn't identify its frame. It restores any other that's been saved in the same place, with the same privileged bits, and with the receipt's sets at the same offsets.

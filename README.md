@@ -156,6 +156,7 @@ These are proved of a nest. Here a *call* is one of the nest's own, or opening a
 - What a `Frame` reads and writes is proved while its frame is still well formed, and has only had registers edited and sets added. If the frame is damaged or another is saved over it, open it again. Only opening, `add` and restoring always check for damage.
 - `has`, `start` and `address_of` go by the sets that were there when that `Frame` was opened, or when its `add` last succeeded. If another `Frame` may have added one since, open it again.
 - The caller has to keep the receipt from the handler, give a `floor` above its own data and any nested frame, and start `stack` at a multiple of 64. Nothing checks those.
+- A receipt doesn't identify its frame. If another task is saved in the same place, with the same privileged bits and with the receipt's sets at the same offsets, the old receipt restores that task. So drop a receipt once its frame is gone.
 - The caller has to keep a nest from the handlers, always give it the same stack, and say where a running handler's data ends. That a level comes back exactly, and that its room is there, is proved while the stack's frames are only changed through the nest. A `Frame`'s own `add` isn't a call of the nest's, and nor is a write through a `Frame` whose level has since overrun or gone.
 - Only a nest gives restoring a floor. With `restore`, a handler that writes an entry by hand can make its set out of the bytes below the frame, so `stack` should hold nothing there that the task mustn't see.
 - Restoring, leaving, unwinding and entering don't clear the stack, so a task's registers stay there after it resumes or is dropped. In a nest too, the room that's kept for a level can hold an earlier task's registers. If a handler writes a set's entry by hand, the level resumes with them, since that can't be told from an add and an edit. A kernel has to clear those bytes itself if they're secret.

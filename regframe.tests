@@ -97,6 +97,14 @@ test "nested frames restore their own tasks" {
   expect restore(outer, stack) == task_using([:matrix, :mask])
 }
 
+// A receipt doesn't identify its frame, as README.md says.
+test "an old receipt restores a later task that was saved in the same place" {
+  var stack = new_stack(2048)
+  old_receipt = save(task_using([]), edit stack, 2048)
+  _ = save(task_using([:vector]), edit stack, 2048)
+  expect restore(old_receipt, stack) == task_using([:vector])
+}
+
 test "only the status's low byte can be changed" {
   var stack = new_stack(1024), live = task_using([:mask])
   receipt = save(task_using([:float]), edit stack, 1024)
