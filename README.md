@@ -176,13 +176,15 @@ A call panics if it names a register that the model lacks, adds or keeps room fo
 The tests also compare the package with hand-worked frames, and with a separate plain version of the format, under one handler, under two that take turns, as saved sets are lost, and in a nest. They flip each bit of three frames. One script runs every model with every choice of sets, another fills nests that are up to 10,000 levels deep, and a third releases programs that add the package and say `must not panic`.
 
 ## Speed
-These are from bench/main.stet, for the largest model on one x86-64 server. A plain copy of all its sets took 1,400 ns there.
+These are from bench/main.stet, for the largest model on one x86-64 server. A plain copy of all its sets took 880 ns there.
 
-| Sets in use | Frame's bytes | `save` | `restore` | `restore_into` |
-|-|-:|-:|-:|-:|
-| none | 384 | 11 ns | 20 ns | 13 ns |
-| float and counter | 384 | 21 ns | 45 ns | 31 ns |
-| vector and mask | 4,736 | 56 ns | 90 ns | 59 ns |
-| all | 70,272 | 1,400 ns | 1,500 ns | 1,400 ns |
+| Sets in use | Frame's bytes | `save`, at best | `save`, at worst | `restore` | `restore_into` |
+|-|-:|-:|-:|-:|-:|
+| none | 384 | 15 ns | 15 ns | 22 ns | 15 ns |
+| float and counter | 384 | 25 ns | 29 ns | 49 ns | 32 ns |
+| vector and mask | 4,736 | 59 ns | 120 ns | 100 ns | 68 ns |
+| all | 70,272 | 960 ns | 2,000 ns | 1,100 ns | 980 ns |
 
-A set that was never written costs nothing. One that was written back to its initial state is scanned on each save, at about the speed of a copy, until it's `reset` or restored.
+`save` looks through each set until it finds a changed byte. So it's at its best if each set's first byte was changed, and at its worst if only the last was. Budget an interrupt's time by the worst, on your own machine. On another, the last row's two were 1,700 ns and 4,200 ns.
+
+A set that was never written costs nothing. One that was written back to its initial state is scanned on each save, at about the speed of a copy, until it's `reset` or restored. The table leaves that out.

@@ -48,12 +48,24 @@ fn task_with(sets: [RegisterSet], byte: u8) -> Registers {
   task
 }
 
+// Saving looks through a set until it finds a changed byte, so this is its slowest case.
+fn task_with_last_bytes(sets: [RegisterSet]) -> Registers {
+  var task = Registers.new(model)
+  for set in sets { task.edit_set(set)[model.size_of(set) - 1] = 1 }
+  task
+}
+
+fn report_both(name: Str, sets: [RegisterSet]) {
+  report(name, task_with(sets, 1))
+  report("  last bytes only", task_with_last_bytes(sets))
+}
+
 fn main() {
   Console.print("sets in use              bytes          save       restore  restore_into")
   report("none", task_with([], 1))
-  report("float and counter", task_with([:float, :counter], 1))
-  report("vector and mask", task_with([:vector, :mask], 1))
-  report("all", task_with(RegisterSet.all, 1))
+  report_both("float and counter", [:float, :counter])
+  report_both("vector and mask", [:vector, :mask])
+  report_both("all", RegisterSet.all)
   report("none, matrix zeroed", task_with([:matrix], 0))
 
   size = RegisterSet.all.sum(set => Int(model.size_of(set)))
