@@ -79,12 +79,7 @@ pub fn any_floor_is_safe(
   claim differs_only_in(old stack, stack, floor, top)
 
   var nest = Nest.new(model, floor, top, max_depth)
-  for call in calls {
-    invariant floor <= nest.floor and nest.top == top
-    invariant differs_only_in(old stack, stack, floor, top)
-
-    make(edit nest, edit stack, call)
-  }
+  for call in calls { make(edit nest, edit stack, call) }
 }
 
 fn is_aimed_at(call: Call, number: Int) -> Bool {
@@ -152,6 +147,8 @@ pub fn no_add_hides_a_levels_loss(
   for (set, choice) in adds {
     invariant handed.header == receipt.header and handed.model() == nest.model
     invariant handed.saved == receipt.offsets
+
+    // No set moves, and a lost one isn't put back, so each add leaves the loss as it was.
     invariant if not is_intact(receipt, old stack) { not is_intact(receipt, stack) }
 
     if not nest.model.has(set) { continue }
