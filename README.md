@@ -90,6 +90,7 @@ That's demo/nesting.stet. Run it with `stet run demo/nesting.stet`.
 - A frame is saved below the lowest of the nest's top, the innermost level's limit, and `lowest_used`, which is the lowest address that the running handler uses. What's on the stack makes no difference.
 - Its limit is its start rounded down to 64, less the size, rounded up to 64, of each set in `room_for` that it omits and that isn't *small*. A set is small if it fits in what the saved sets have left of the header's spare area. A set that's named twice counts once. The limit never changes, and entering is refused if it would be under the floor.
 - If the small sets that are named and omitted could push one another out of the spare area, they all lower the limit too. That's when their sizes add up to more than is left of it. If the matrix is one of them, each size is first rounded up to 64, to allow for padding. So for a task that uses no set, naming float and counter costs nothing, but naming them and a matrix that's 8 wide costs 256 bytes.
+- Keeping room changes neither a frame's bytes nor where a set goes in it.
 - The named sets can be added in any order. Adding one that wasn't named can use up their room, in the spare area or below the header.
 - A level *overruns* if its header gives an overflow size that reaches below its limit. `open` and `add` check their own level. Leaving checks them all, so its time grows with the depth, and it names the outermost. Other damage to an outer frame doesn't stop an inner one from leaving.
 - `open` gives a `Frame` whose own `add` refuses a lost set too. But that goes by the floor that it's given, so add sets through the nest. Stop using it when its level is left or dropped.
@@ -154,7 +155,7 @@ These are proved of a nest. Here a *call* is one of the nest's own, or opening a
 
 ### Where the proofs stop
 - What a `Frame` reads and writes is proved while its frame is still well formed, and has only had registers edited and sets added. If the frame is damaged or another is saved over it, open it again. Only opening, `add` and restoring always check for damage.
-- `has`, `start` and `address_of` go by the sets that were there when that `Frame` was opened, or when its `add` last succeeded. If another `Frame` may have added one since, open it again.
+- `has`, `start` and `address_of` go by the sets that were there when that `Frame` was opened, or when its `add` last succeeded. If another `Frame` may have added one since, open it again, or a frame that's saved at that start can overwrite the added set.
 - The caller has to keep the receipt from the handler, give a `floor` above its own data and any nested frame, and start `stack` at a multiple of 64. Nothing checks those.
 - A receipt doesn't identify its frame. If another task is saved in the same place, with the same privileged bits and with the receipt's sets at the same offsets, the old receipt restores that task. So drop a receipt once its frame is gone.
 - The caller has to keep a nest from the handlers, always give it the same stack, and say where a running handler's data ends. That a level comes back exactly, and that its room is there, is proved while the stack's frames are only changed through the nest. A `Frame`'s own `add` isn't a call of the nest's, and nor is a write through a `Frame` whose level has since overrun or gone.

@@ -133,7 +133,7 @@ test "a nested frame has to go below an added set, which an earlier start doesn'
   _ = regframe.save(nested, edit stack, top: Frame.open(model, stack, receipt.header).start())
   expect regframe.restore(receipt, stack) == new_task()
 
-  // This one overwrites the matrix, and that can't be told from an edit, as NOTES.md says.
+  // This one overwrites the matrix, and that can't be told from an edit, as README.md says.
   _ = regframe.save(nested, edit stack, top: earlier.start())
   expect regframe.restore(receipt, stack).read(:matrix, 7) == "counter3".bytes
 }
@@ -163,7 +163,7 @@ test "damage to an added set's entry is restored if it leaves a well-formed fram
   expect regframe.restore(receipt, stack) == Registers.new(twins)
 }
 
-// Restoring has no floor, as NOTES.md says.
+// Restoring has no floor, as README.md says.
 test "an entry that's written by hand takes its set from whatever lies below the frame" {
   var stack = List.filled(1024, u8(0xaa))
   receipt = regframe.save(Registers.new(model), edit stack, 1024)
