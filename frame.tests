@@ -332,3 +332,48 @@ test "a floor far above the stack is refused, by no more than the greatest Int" 
     and short.missing == most - 1
   expect frame.add(edit stack, :vector, floor: most) fails NoRoom(short) and short.missing == most
 }
+
+test "adding a set leaves the receipt good, and the set is omitted again if it's still initial" {
+  var stack = List.filled(2048, u8(0xaa))
+  receipt = regframe.save(Registers.new(model), edit stack, 2048)
+  var frame = regframe.open(receipt, stack)
+  frame.add(edit stack, :vector, floor: 0)
+  expect frame.start() == 1408 and receipt.start == 1664
+
+  restored = regframe.restore(receipt, stack)
+  expect restored == Registers.new(model) and regframe.restore(receipt, stack) == restored
+  expect regframe.save(restored, edit stack, 2048).start == 1664
+}
+
+test "a Frame learns where another's set is by adding it too, whatever the floor" {
+  var stack = List.filled(2048, u8(0xaa))
+  receipt = regframe.save(Registers.new(model), edit stack, 2048)
+  var first = regframe.open(receipt, stack), second = regframe.open(receipt, stack)
+  first.add(edit stack, :vector, floor: 0)
+  first.write(edit stack, :vector, 1, "sixteen bytes...")
+  expect second.read(stack, :vector, 1) == "sixteen bytes...".bytes
+  expect second.address_of(:vector, 1) is none
+
+  before = stack
+  second.add(edit stack, :vector, floor: 2048)
+  expect stack == before and second.start() == 1408 and second.address_of(:vector, 1) == 1424
+  expect regframe.restore(receipt, stack) == vector_task()
+}
+
+test "adding a saved set that has moved succeeds, but the frame is still refused" {
+  var stack = List.filled(2048, u8(0xaa)), saved = Registers.new(model)
+  saved.edit_set(:float)[0] = 1
+  saved.edit_set(:counter)[0] = 1
+  receipt = regframe.save(saved, edit stack, 2048)
+  var frame = regframe.open(receipt, stack)
+  expect frame.address_of(:float, 0) == 1920 and frame.address_of(:counter, 0) == 1888
+
+  saved.reset(:float)
+  _ = regframe.save(saved, edit stack, 2048)
+  before = stack
+  frame.add(edit stack, :counter, floor: 0)
+  expect frame.address_of(:counter, 0) == 2016
+  expect frame.add(edit stack, :float, floor: 0) fails :lost_set(:float)
+  expect stack == before
+  expect regframe.restore(receipt, stack) fails :lost_set(:float)
+}

@@ -460,3 +460,42 @@ test "each of a nest's refusals says what's wrong" {
   expect "{NoSuchDepth { depth: -1 }}" == "the nest can't be unwound to depth -1"
   expect "{Overrun { level: 1, bytes: 64 }}" == "level 1 overruns its limit by 64 bytes"
 }
+
+test "a level that has lost a set keeps its place until it's dropped, and then leaves no trace" {
+  var nest = roomy_nest(), stack = new_stack(), v = task(0)
+  v.write(:vector, 1, "sixteen bytes...")
+  _ = nest.enter(v, edit stack)
+  stack[1668..1672].fill(0)
+  stack[1816..2048].fill(0)
+  _ = nest.enter(task(0), edit stack)
+  expect nest.places() == [(1664, 1408), (1024, 1024)]
+  expect nest.leave(stack) == task(0)
+  expect nest.leave(stack) fails :lost_set(:vector)
+
+  nest.unwind(0)
+  _ = nest.enter(v, edit stack)
+  expect nest.places() == [(1664, 1408)]
+  expect nest.leave(stack) == v
+}
+
+test "a level's Frame counts a floor below 0 as 0, and not as the level's limit" {
+  var nest = Nest.new(model, floor: 0, top: 512, max_depth: 8), stack = new_stack()
+  _ = nest.enter(task(0), edit stack)
+  expect nest.places() == [(128, 128)]
+  expect nest.add(edit stack, 1, :vector) fails NoRoom { missing: 256 }
+
+  var opened = nest.open(stack, 1)
+  expect opened.add(edit stack, :vector, floor: -1000) fails NoRoom { missing: 128 }
+  for set in [RegisterSet.float, :matrix, :counter] { opened.add(edit stack, set, floor: -1000) }
+  expect opened.start() == 96
+  expect nest.leave(stack) fails Overrun { level: 1, bytes: 32 }
+  expect nest.depth == 1
+}
+
+test "a nest whose floor and top are below 0 can be made, and stays empty" {
+  top = each(-1, Int.min_value())
+  var nest = Nest.new(model, floor: -5, top, max_depth: 8), stack = new_stack()
+  expect nest.enter(task(0), edit stack) fails OutsideStack(outside) and outside.top == top
+  expect stack == new_stack()
+  expect nest.leave(stack) fails NestEmpty {}
+}
