@@ -4,6 +4,7 @@ import ./format { Malformed }
 import ./layout { Layout, Offsets, header_size }
 import ./processor { Model, RegisterSet, general_count, set_count }
 import ./registers { Registers }
+import ./space { NoRoom }
 
 must not panic
 
@@ -28,13 +29,6 @@ pub data Omitted { set: RegisterSet }
 
 Omitted is Shown {
   fn text(self) -> Text { "the {@set.name} set isn't in the frame" }
-}
-
-// The stack is short of space by this many bytes, or by more if that's the greatest Int.
-pub data NoRoom { missing: Int }
-
-NoRoom is Shown {
-  fn text(self) -> Text { "the stack is {@missing} bytes too small" }
 }
 
 // Checks the frame whose header is at an address. Its privileged bits are left for `restore`. This
@@ -325,8 +319,7 @@ pub fn Frame.add(edit self, edit stack: [u8], set: RegisterSet, floor: Int)
     before = plan
     plan.place(set)
     start = @header + plan.slot(set).start
-    lowest = max(floor, 0)
-    if start < @header and start < lowest { fail NoRoom { missing: lowest.saturating_sub(start) } }
+    if start < @header { space.check_fit(start, max(floor, 0)) }
     write_new_set(edit stack, @header, before, plan, set)
   }
 

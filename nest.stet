@@ -1,12 +1,13 @@
 // Keeps the frames of nested interrupts apart on one stack.
 
 import ./format { Malformed }
-import ./frame { Frame, NoRoom }
+import ./frame { Frame }
 import ./kept_room { lowest_needed, most_for, room_to_add }
-import ./layout { Layout, header_alignment, header_size }
+import ./layout { Layout, header_size }
 import ./processor { Model, RegisterSet }
-import ./regframe { OutsideStack, PrivilegedChange, Receipt }
+import ./regframe { PrivilegedChange, Receipt }
 import ./registers { Registers }
+import ./space { NoRoom, OutsideStack }
 import ./transfer
 
 must not panic
@@ -173,14 +174,10 @@ pub fn Nest.enter(
 
   if @depth == @max_depth { fail NestFull { max_depth: @max_depth } }
   free = if @depth == 0 { @top } else { @levels[@depth - 1].limit }
-  top = min(free, lowest_used else free)
-  if top < 0 or top > stack.size { fail OutsideStack { top } }
-
+  header = space.header_below(min(free, lowest_used else free), stack)
   plan = transfer.layout_for(registers)
-  header = layout.align_down(top - header_size, header_alignment)
-  limit =
-    layout.align_down(header + plan.overflow_start, header_alignment) - room_to_add(plan, room_for)
-  if limit < @floor { fail NoRoom { missing: @floor.saturating_sub(limit) } }
+  limit = space.aligned_start(plan, header) - room_to_add(plan, room_for)
+  space.check_fit(limit, @floor)
 
   receipt = regframe.write_frame(registers, plan, edit stack, header)
   @levels[@depth] = Level { receipt, limit }

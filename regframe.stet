@@ -9,6 +9,7 @@ import ./layout { Layout }
 import ./nest
 import ./processor
 import ./registers
+import ./space
 import ./transfer
 
 // No `proved require` in this package's code may call a function. If one does, a user's release
@@ -28,7 +29,8 @@ pub type Malformed = format.Malformed
 pub type Frame = frame.Frame
 pub type CoreRegister = frame.CoreRegister
 pub type GeneralNumber = frame.GeneralNumber
-pub type NoRoom = frame.NoRoom
+pub type OutsideStack = space.OutsideStack
+pub type NoRoom = space.NoRoom
 pub type Omitted = frame.Omitted
 pub type Nest = nest.Nest
 pub type NestFull = nest.NestFull
@@ -60,13 +62,6 @@ pub data Receipt {
   // Where each set was saved, counting from the header. They're in the order of `RegisterSet.all`,
   // with 0 for one that was omitted.
   offsets: Offsets,
-}
-
-// The top of the stack isn't inside the memory that was given.
-pub data OutsideStack { top: Int }
-
-OutsideStack is Shown {
-  fn text(self) -> Text { "address {@top} is outside the stack" }
 }
 
 // The frame's status differs from the task's in these privileged bits.
@@ -125,14 +120,13 @@ pub fn save(registers: Registers, edit stack: [u8], top: Int) -> Receipt
     fails NoRoom(short) and short.missing == lowest_top - top
   }
 
-  if top < 0 or top > stack.size { fail OutsideStack { top } }
+  header = space.header_below(top, stack)
   plan = transfer.layout_for(registers)
 
-  // The header is aligned, so room below it only comes in whole steps.
-  needed = header_size + Int(-plan.overflow_start).round_up(layout.header_alignment)
-  if top < needed { fail NoRoom { missing: needed - top } }
-
-  header = layout.align_down(top - header_size, layout.header_alignment)
+  // NoRoom says how much higher `top` has to be, so the bytes that aligning the header skipped
+  // count toward that. They're fewer than 64, so they never make a frame fit.
+  skipped = top - (header + header_size)
+  space.check_fit(space.aligned_start(plan, header) + skipped, floor: 0)
   write_frame(registers, plan, edit stack, header)
 }
 
