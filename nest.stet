@@ -5,7 +5,7 @@ import ./frame { Frame }
 import ./kept_room { lowest_needed, most_for, room_to_add }
 import ./layout { Layout, header_size }
 import ./processor { Model, RegisterSet }
-import ./regframe { PrivilegedChange, Receipt }
+import ./receipts { PrivilegedChange, Receipt }
 import ./registers { Registers }
 import ./space { NoRoom, OutsideStack }
 import ./transfer
@@ -179,7 +179,7 @@ pub fn Nest.enter(
   limit = space.aligned_start(plan, header) - room_to_add(plan, room_for)
   space.check_fit(limit, @floor)
 
-  receipt = regframe.write_frame(registers, plan, edit stack, header)
+  receipt = receipts.write_frame(registers, plan, edit stack, header)
   @levels[@depth] = Level { receipt, limit }
   @depth += 1
   @depth
@@ -210,7 +210,7 @@ pub fn Nest.open(self, stack: [u8], level: Int) -> Frame fails NoSuchLevel | Mal
   }
 
   found = @find(level)
-  opened = regframe.open(found.receipt, stack)
+  opened = found.receipt.open(stack)
   found.check_limit(stack, level)
   opened
 }
@@ -297,7 +297,7 @@ pub fn Nest.leave_into(edit self, edit target: Registers, stack: [u8])
   claim if fails {
     if @depth == 0 {
       fails NestEmpty(_)
-    } else if not regframe.is_intact(@level(@depth).receipt, stack)
+    } else if not receipts.is_intact(@level(@depth).receipt, stack)
         or @level(1).end() > stack.size {
       fails Malformed(_)
     } else if not @keeps_limits(stack, @depth) {
@@ -309,13 +309,12 @@ pub fn Nest.leave_into(edit self, edit target: Registers, stack: [u8])
 
   if @depth == 0 { fail NestEmpty {} }
   receipt = @levels[@depth - 1].receipt
-  @check_limits(stack) catch refusal {
-    // Damage to the innermost frame is reported first. Otherwise it's restoring that looks for it.
-    format.check_saved_sets(format.check_frame(@model, stack, receipt.header), receipt.offsets)
-    fail refusal
-  }
 
-  regframe.restore_into(edit target, receipt, stack)
+  // The limits are checked between restoring's two steps. A damaged frame's overflow size may only
+  // look like an overrun, so damage comes first. Resuming changes `target`, so it has to come last.
+  plan = receipt.check_intact(stack)
+  @check_limits(stack)
+  receipt.resume(edit target, stack, plan)
   @depth -= 1
 }
 
@@ -433,7 +432,7 @@ spec fn Nest.is_first_overrun(self, stack: [u8], overrun: Overrun) -> Bool {
 
 spec fn Nest.can_leave(self, stack: [u8]) -> Bool {
   @depth > 0
-    and regframe.is_acceptable(@level(@depth).receipt, stack)
+    and receipts.is_acceptable(@level(@depth).receipt, stack)
     and @keeps_limits(stack, @depth)
 }
 
@@ -441,6 +440,6 @@ spec fn Nest.can_leave(self, stack: [u8]) -> Bool {
 spec fn Nest.has_left(self, before: Nest, stack: [u8], task: Registers) -> Bool {
   @depth == before.depth - 1
     and @shares_levels(before, @depth)
-    and regframe.is_restored(task, before.level(before.depth).receipt, stack)
+    and receipts.is_restored(task, before.level(before.depth).receipt, stack)
     and task.status >> 8 == before.level(before.depth).receipt.status >> 8
 }

@@ -1,3 +1,5 @@
+import ./regframe
+
 // The sets' sizes are matrix 64, vector 256, float 128, counter 32 and mask 16.
 const model = Model { has_float: true, has_counter: true, vector_width: 16, matrix_width: 8 }
 

@@ -4,7 +4,7 @@ import ./kept_room
 import ./layout { Layout }
 import ./nest { Level, Nest }
 import ./processor { Model, RegisterSet }
-import ./regframe { is_intact }
+import ./receipts { is_intact }
 import ./registers { Registers }
 import ./frame { CoreRegister }
 

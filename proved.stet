@@ -1,6 +1,7 @@
 // Laws that take several calls to state. This file has no "pub module" line, so the package's users
 // can't import it.
 import ./format
+import ./receipts
 import ./regframe { CoreRegister, Frame, Model, PrivilegedChange, Receipt, RegisterSet, Registers }
 
 // An unedited frame restores every register exactly, whatever the handler left in the live ones.
@@ -200,7 +201,7 @@ pub fn no_add_hides_a_loss(
   if not is_refused_as_malformed(receipt, stack) { return true }
   for (set, floor) in adds {
     invariant frame.header == receipt.header and frame.model() == receipt.model
-    invariant frame.saved == receipt.offsets and not regframe.is_intact(receipt, stack)
+    invariant frame.saved == receipt.offsets and not receipts.is_intact(receipt, stack)
 
     if not receipt.model.has(set) { continue }
     before = format.check_frame(receipt.model, stack, receipt.header) catch _ { none }

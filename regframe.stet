@@ -1,5 +1,7 @@
 // Saves an interrupted task's registers in a compact frame on its stack, and checks the frame
 // before it's restored. README.md describes the processor and the format.
+//
+// This is the package's front. It names what's public, and none of the modules below imports it.
 
 pub module
 
@@ -8,6 +10,7 @@ import ./frame
 import ./layout { Layout }
 import ./nest
 import ./processor
+import ./receipts { is_acceptable, is_intact, is_restored }
 import ./registers
 import ./space
 import ./transfer
@@ -24,8 +27,10 @@ pub type RegisterSet = processor.RegisterSet
 pub type SetSize = processor.SetSize
 pub type Width = processor.Width
 pub type Registers = registers.Registers
+pub type Receipt = receipts.Receipt
 pub type Offsets = layout.Offsets
 pub type Malformed = format.Malformed
+pub type PrivilegedChange = receipts.PrivilegedChange
 pub type Frame = frame.Frame
 pub type CoreRegister = frame.CoreRegister
 pub type GeneralNumber = frame.GeneralNumber
@@ -43,35 +48,6 @@ pub type Overrun = nest.Overrun
 pub const privileged_mask: u64 = processor.privileged_mask
 
 pub const header_size = layout.header_size
-
-// What `open` and `restore` need to know about a frame, and can't trust the frame to say. Keep it
-// where the handler can't reach it.
-pub data Receipt {
-  model: Model,
-
-  // Where the frame started when it was saved. The handler's own stack, or a nested frame, can
-  // begin here if no set will be added. Otherwise it has to begin at the floor that `add` is given.
-  start: Size,
-
-  // Where the header starts, which is what an older handler is given.
-  header: Size,
-
-  // The task's status when it was interrupted.
-  status: u64,
-
-  // Where each set was saved, counting from the header. They're in the order of `RegisterSet.all`,
-  // with 0 for one that was omitted.
-  offsets: Offsets,
-}
-
-// The frame's status differs from the task's in these privileged bits.
-pub data PrivilegedChange { bits: u64 }
-
-PrivilegedChange is Shown {
-  fn text(self) -> Text {
-    "the frame changes privileged bits 0x{@bits.hex(1)} of the status"
-  }
-}
 
 // A stack with this many bytes below its top has room for any frame on this model, whichever sets
 // are saved or added.
@@ -127,36 +103,7 @@ pub fn save(registers: Registers, edit stack: [u8], top: Int) -> Receipt
   // count toward that. They're fewer than 64, so they never make a frame fit.
   skipped = top - (header + header_size)
   space.check_fit(space.aligned_start(plan, header) + skipped, floor: 0)
-  write_frame(registers, plan, edit stack, header)
-}
-
-// Writes a frame whose layout and place have been chosen, and are known to fit.
-internal inline fn write_frame(
-  registers: Registers,
-  plan: Layout,
-  edit stack: [u8],
-  header: Int,
-) -> Receipt {
-  proved require 0 <= header + plan.overflow_start, header + header_size <= stack.size
-  proved require header % 64 == 0, plan.model == registers.model
-
-  claim if plan.is_unpadded() and transfer.has_sets_in_use(plan, registers) {
-    format.is_frame(stack, header, plan) and format.holds(stack, header, plan, registers)
-  }
-
-  claim format.differs_only_in(old stack, stack, header + plan.overflow_start, header + header_size)
-
-  start = header + plan.overflow_start
-  transfer.write_directory(edit stack, header, plan)
-  transfer.write_core(edit stack, header, registers)
-  transfer.write_sets(edit stack, header, plan, registers)
-  Receipt {
-    model: registers.model,
-    start,
-    header,
-    status: registers.status,
-    offsets: plan.offsets(),
-  }
+  receipts.write_frame(registers, plan, edit stack, header)
 }
 
 // Checks a frame, for the kernel to hand to a handler. It's like `Frame.open`, but the Frame knows
@@ -174,7 +121,7 @@ pub fn open(receipt: Receipt, stack: [u8]) -> Frame fails Malformed {
       and result.is_on(stack)
   }
 
-  Frame.open_saved(receipt.model, stack, receipt.header, receipt.offsets)
+  receipt.open(stack)
 }
 
 // Checks the whole frame, and returns the registers that the task resumes with.
@@ -200,42 +147,5 @@ pub fn restore_into(edit target: Registers, receipt: Receipt, stack: [u8])
   claim if succeeds { target.status >> 8 == receipt.status >> 8 }
   claim (fails Malformed(_)) == not is_intact(receipt, stack)
 
-  header = receipt.header
-  plan = format.check_frame(receipt.model, stack, header)
-  format.check_saved_sets(plan, receipt.offsets)
-  changed = (stack.load_le64(header + format.status_offset) ^ receipt.status) & privileged_mask
-  if changed != 0 { fail PrivilegedChange { bits: changed } }
-
-  transfer.read_core(edit target, stack, header)
-  transfer.read_sets(edit target, stack, header, plan)
-}
-
-// The rest of this file is only for claims.
-
-// Whether there's a frame where the receipt says, and it still has the sets that were saved.
-internal spec fn is_intact(receipt: Receipt, stack: [u8]) -> Bool {
-  any plan: Layout {
-    plan.model == receipt.model
-      and format.is_frame(stack, receipt.header, plan)
-      and plan.keeps(receipt.offsets)
-  }
-}
-
-// Whether the frame is intact, and has the privileged bits that the task had.
-internal spec fn is_acceptable(receipt: Receipt, stack: [u8]) -> Bool {
-  any plan: Layout {
-    plan.model == receipt.model
-      and format.is_frame(stack, receipt.header, plan)
-      and plan.keeps(receipt.offsets)
-      and stack.load_le64(receipt.header + format.status_offset) >> 8 == receipt.status >> 8
-  }
-}
-
-// Whether these are the registers that the frame holds.
-internal spec fn is_restored(task: Registers, receipt: Receipt, stack: [u8]) -> Bool {
-  every plan: Layout {
-    if plan.model == receipt.model and format.is_frame(stack, receipt.header, plan) {
-      format.holds(stack, receipt.header, plan, task)
-    }
-  }
+  receipt.resume(edit target, stack, receipt.check_intact(stack))
 }

@@ -27,6 +27,8 @@ pub inline fn header_below(top: Int, stack: [u8]) -> Int fails OutsideStack {
 
 // Where a frame starts, rounded down to the header's alignment.
 pub inline fn aligned_start(plan: Layout, header: Int) -> Int {
+  proved require -header_size <= header
+
   align_down(header + plan.overflow_start, header_alignment)
 }
 

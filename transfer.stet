@@ -124,7 +124,8 @@ pub fn read_core(edit target: Registers, stack: [u8], header: Int) {
   }
 }
 
-pub fn read_sets(edit target: Registers, stack: [u8], header: Int, plan: Layout) {
+// This is inline because restoring is measurably slower if it has to make the call.
+pub inline fn read_sets(edit target: Registers, stack: [u8], header: Int, plan: Layout) {
   proved require 0 <= header + plan.overflow_start, header + header_size <= stack.size
   proved require target.model == plan.model
 
