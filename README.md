@@ -189,3 +189,6 @@ These are from bench/main.stet, for the largest model on one x86-64 server. A pl
 `save` looks through each set until it finds a changed byte. So it's at its best if each set's first byte was changed, and at its worst if only the last was. Budget an interrupt's time by the worst, on your own machine. On another, the last row's two were 1,700 ns and 4,200 ns.
 
 A set that was never written costs nothing. One that was written back to its initial state is scanned on each save, at about the speed of a copy, until it's `reset` or restored. The table leaves that out.
+
+## Changing the package
+No `proved require` in the code that users run may call a function. If one does, a user's release can't show that the code around it never panics, and a kernel that says `must not panic` is rejected. So a helper that needs such a fact makes it a condition of its claims instead, as in `claim if is_ready { … }`. test/release_kernels.sh checks this.

@@ -141,6 +141,8 @@ fn check_entry(edit plan: Layout, stack: [u8], header: Int, entry: u64) fails Ma
   proved require 0 <= header + plan.overflow_start, header + header_size <= stack.size
   proved require plan.count < set_count
 
+  // Callers always meet `is_next`, but a `proved require` that calls a function would stop a
+  // kernel that must not panic from being released. See "Changing the package" in README.md.
   spec is_next = entry == entry_at(stack, header, old plan.count)
 
   claim if succeeds {

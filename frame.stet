@@ -330,6 +330,8 @@ fn write_new_set(edit stack: [u8], header: Int, before: Layout, plan: Layout, se
   proved require 0 <= header + plan.overflow_start, header + header_size <= stack.size
   proved require before.count < set_count
 
+  // Callers always meet this condition, but a `proved require` that calls a function would stop a
+  // kernel that must not panic from being released. See "Changing the package" in README.md.
   claim if format.is_frame(old stack, header, before) and plan.adds_to(before, set) {
     format.is_frame(stack, header, plan)
       and format.holds_the_same(old stack, before, stack, plan, header)

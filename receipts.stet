@@ -49,6 +49,8 @@ pub inline fn write_frame(
   proved require 0 <= header + plan.overflow_start, header + header_size <= stack.size
   proved require header % 64 == 0, plan.model == registers.model
 
+  // Callers always meet this condition, but a `proved require` that calls a function would stop a
+  // kernel that must not panic from being released. See "Changing the package" in README.md.
   claim if plan.is_unpadded() and transfer.has_sets_in_use(plan, registers) {
     format.is_frame(stack, header, plan) and format.holds(stack, header, plan, registers)
   }

@@ -15,9 +15,6 @@ import ./registers
 import ./space
 import ./transfer
 
-// No `proved require` in this package's code may call a function. If one does, a user's release
-// can't show that the code around it never panics, so make that condition part of the function's
-// claims instead. test/release_kernels.sh checks this.
 must not panic
 
 pub type Model = processor.Model
