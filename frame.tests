@@ -1,21 +1,12 @@
-import ./regframe { Receipt, Registers }
+import ./helpers { edited, model, new_stack, one_vector, task, wipe_sets, write_vectors_entry }
+import ./regframe { Receipt }
 
-const model = Model { has_float: true, has_counter: true, vector_width: 16, matrix_width: 8 }
-
-// A task that uses its counters and its vectors.
-fn new_task() -> Registers {
-  var task = Registers.new(model)
-  task.pc = 0x1000
-  task.general[15] = 77
-  task.write(:counter, 2, "counter2")
-  task.write(:vector, 1, "vector number 1.")
-  task
-}
+const interrupted = task(1, [:vector, :counter])
 
 // Saves that task on a stack of 1024 bytes, so that its frame starts at 384.
 fn interrupt() -> (List<u8>, Receipt) {
-  var stack = List.filled(1024, u8(0xaa))
-  receipt = regframe.save(new_task(), edit stack, 1024)
+  var stack = new_stack(1024)
+  receipt = regframe.save(interrupted, edit stack, 1024)
   (stack, receipt)
 }
 
@@ -23,9 +14,10 @@ test "a handler reads registers where they lie, and an omitted set's as initial"
   (stack, receipt) = interrupt()
   frame = Frame.open(model, stack, receipt.header)
   expect frame.start() == 384 and frame.end() == 1024
-  expect frame.read_core(stack, :pc) == 0x1000 and frame.read_core(stack, :general(15)) == 77
-  expect frame.read(stack, :counter, 2) == "counter2".bytes
-  expect frame.read(stack, :vector, 1) == "vector number 1.".bytes
+  expect frame.read_core(stack, :pc) == 0x1122_3344_5566_7701
+  expect frame.read_core(stack, :general(15)) == 115
+  expect frame.read(stack, :counter, 2) == interrupted.read(:counter, 2)
+  expect frame.read(stack, :vector, 1) == interrupted.read(:vector, 1)
   expect frame.address_of(:vector, 1) == 400 and frame.address_of(:mask, 0) is none
   expect frame.read(stack, :mask, 7) == [0xff, 0xff] and frame.read(stack, :float, 0) == [0; 8]
 }
@@ -34,17 +26,17 @@ test "a handler's edits are restored, and nothing else changes" {
   var (stack, receipt) = interrupt()
   frame = Frame.open(model, stack, receipt.header)
   frame.write_core(edit stack, :pc, 0x1004)
-  frame.write_core(edit stack, :status, 0x0f)
+  frame.write_core(edit stack, :status, 0x030f)
   frame.write_core(edit stack, :general(0), 5)
   frame.write(edit stack, :counter, 3, "counter3")
   stack[try frame.address_of(:vector, 1)] = 'V'
 
-  var expected = new_task()
+  var expected = interrupted
   expected.pc = 0x1004
-  expected.status = 0x0f
+  expected.status = 0x030f
   expected.general[0] = 5
   expected.write(:counter, 3, "counter3")
-  expected.write(:vector, 1, "Vector number 1.")
+  expected.edit_set(:vector)[16] = 'V'
   expect regframe.restore(receipt, stack) == expected
 }
 
@@ -70,12 +62,10 @@ test "a small set is added inside the header, with no room below the frame" {
   var (stack, receipt) = interrupt()
   var frame = Frame.open(model, stack, receipt.header)
   frame.add(edit stack, :mask, floor: frame.start())
-  expect frame.start() == 384 and regframe.restore(receipt, stack) == new_task()
+  expect frame.start() == 384 and regframe.restore(receipt, stack) == interrupted
 
   frame.write(edit stack, :mask, 0, [1, 2])
-  var expected = new_task()
-  expected.write(:mask, 0, [1, 2])
-  expect regframe.restore(receipt, stack) == expected
+  expect regframe.restore(receipt, stack) == edited(interrupted, :mask, 0, [1, 2])
 }
 
 test "a set that overflows is added below the frame, if the floor allows" {
@@ -88,12 +78,12 @@ test "a set that overflows is added below the frame, if the floor allows" {
 
   frame.add(edit stack, :matrix, floor: 320)
   expect frame.start() == 320 and stack[..320] == before[..320]
-  expect frame.address_of(:vector, 1) == 400 and regframe.restore(receipt, stack) == new_task()
+  expect frame.address_of(:vector, 1) == 400 and regframe.restore(receipt, stack) == interrupted
 }
 
 test "a set that fills the spare area exactly is added, whatever the floor" {
-  var stack = List.filled(384, u8(0xaa))
-  receipt = regframe.save(Registers.new(model), edit stack, 384)
+  var stack = new_stack(384)
+  receipt = regframe.save(task(1), edit stack, 384)
   var frame = Frame.open(model, stack, receipt.header)
   frame.add(edit stack, :matrix, floor: 5000)
   frame.add(edit stack, :float, floor: 5000)
@@ -120,18 +110,17 @@ test "two handlers that opened the same frame keep each other's sets" {
 }
 
 test "a nested frame has to go below an added set, which an earlier start doesn't allow for" {
-  var stack = List.filled(2048, u8(0xaa))
-  receipt = regframe.save(new_task(), edit stack, 2048)
+  var stack = new_stack()
+  receipt = regframe.save(interrupted, edit stack, 2048)
   var frame = Frame.open(model, stack, receipt.header)
   earlier = Frame.open(model, stack, receipt.header)
   frame.add(edit stack, :float, floor: 0)
   frame.add(edit stack, :matrix, floor: 0)
   expect earlier.start() == receipt.start and not earlier.has(:matrix)
 
-  var nested = Registers.new(model)
-  nested.write(:counter, 3, "counter3")
+  nested = edited(task(2), :counter, 3, "counter3")
   _ = regframe.save(nested, edit stack, top: Frame.open(model, stack, receipt.header).start())
-  expect regframe.restore(receipt, stack) == new_task()
+  expect regframe.restore(receipt, stack) == interrupted
 
   // This one overwrites the matrix, and that can't be told from an edit, as README.md says.
   _ = regframe.save(nested, edit stack, top: earlier.start())
@@ -150,7 +139,7 @@ test "nothing is added to a frame that was damaged after it was opened" {
 // The receipt knows only the sets that were saved, so these can't be noticed, as NOTES.md says.
 test "damage to an added set's entry is restored if it leaves a well-formed frame" {
   twins = Model { has_counter: true, vector_width: 32 }  // Both small sets have 32 bytes.
-  var stack = List.filled(384, u8(0xaa)), expected = Registers.new(twins)
+  var stack = new_stack(384), expected = task(1, on: twins)
   receipt = regframe.save(expected, edit stack, 384)
   var frame = Frame.open(twins, stack, 0)
   frame.add(edit stack, :counter, floor: 0)
@@ -160,16 +149,14 @@ test "damage to an added set's entry is restored if it leaves a well-formed fram
   expected.edit_set(:mask).fill(0)
   expect regframe.restore(receipt, stack) == expected
   stack.store_le64(152, 0)
-  expect regframe.restore(receipt, stack) == Registers.new(twins)
+  expect regframe.restore(receipt, stack) == task(1, on: twins)
 }
 
 // Restoring has no floor, as README.md says.
 test "an entry that's written by hand takes its set from whatever lies below the frame" {
-  var stack = List.filled(1024, u8(0xaa))
-  receipt = regframe.save(Registers.new(model), edit stack, 1024)
-  stack.store_le32(receipt.header + 4, 256)
-  stack.store_le32(receipt.header + 152, 2 + 256 * 256)
-  stack.store_le32(receipt.header + 156, u32.wrap(-256))
+  var stack = new_stack(1024)
+  receipt = regframe.save(task(1), edit stack, 1024)
+  write_vectors_entry(edit stack, receipt.header)
   expect regframe.restore(receipt, stack).read(:vector, 0) == [0xaa; 16]
 }
 
@@ -178,14 +165,14 @@ test "max_frame_size has room for sets added in any order" (
   sets: [RegisterSet],
   slack: u8,
 ) {
-  var stack = List.filled(regframe.max_frame_size(any_model) + slack, u8(0xaa))
-  receipt = regframe.save(Registers.new(any_model), edit stack, stack.size)
+  var stack = new_stack(regframe.max_frame_size(any_model) + slack)
+  receipt = regframe.save(task(1, on: any_model), edit stack, stack.size)
   var frame = Frame.open(any_model, stack, receipt.header)
   for set in (sets.list() + RegisterSet.all.list()).filter(set => any_model.has(set)) {
     frame.add(edit stack, set, floor: slack)
   }
 
-  expect regframe.restore(receipt, stack) == Registers.new(any_model)
+  expect regframe.restore(receipt, stack) == task(1, on: any_model)
 }
 
 test "a handler reads a set that was added through another Frame" {
@@ -211,9 +198,7 @@ test "a handler writes to a set that was added through another Frame" {
   second.write(edit stack, :float, 15, "float 15")
   expect second.write(edit stack, :mask, 0, [1, 2]) fails Omitted { set: :mask }
 
-  var expected = new_task()
-  expected.write(:float, 15, "float 15")
-  expect regframe.restore(receipt, stack) == expected
+  expect regframe.restore(receipt, stack) == edited(interrupted, :float, 15, "float 15")
 }
 
 test "a damaged entry for an added set isn't followed" {
@@ -239,30 +224,18 @@ test "a write through one Frame leaves alone a set that was added through anothe
   second.write(edit stack, :counter, 0, "counter0")  // This is just above the last mask.
   second.write_core(edit stack, :general(15), 5)     // This is just below the directory.
 
-  var expected = new_task()
+  var expected = interrupted
   expected.write(:mask, 7, [1, 2])
   expected.write(:counter, 0, "counter0")
   expected.general[15] = 5
   expect regframe.restore(receipt, stack) == expected
 }
 
-fn vector_task() -> Registers {
-  var task = Registers.new(model)
-  task.write(:vector, 1, "sixteen bytes...")
-  task
-}
-
-// Rebuilds the header at 1664 as an older handler would, with no sets.
-fn wipe_header(edit stack: [u8]) {
-  stack[1668..1672].fill(0)
-  stack[1816..2048].fill(0)
-}
-
 test "a frame that's opened with its receipt refuses a lost set, even where there's no room" {
-  var stack = List.filled(2048, u8(0xaa))
-  receipt = regframe.save(vector_task(), edit stack, 2048)
+  var stack = new_stack()
+  receipt = regframe.save(one_vector, edit stack, 2048)
   var frame = regframe.open(receipt, stack)
-  wipe_header(edit stack)
+  wipe_sets(edit stack, 1664)
   if each(false, true) { frame = regframe.open(receipt, stack) }
 
   before = stack
@@ -277,16 +250,16 @@ test "a frame that's opened with its receipt refuses a lost set, even where ther
 }
 
 test "a frame that's opened by its address alone adds a lost set back, as README.md says" {
-  var stack = List.filled(2048, u8(0xaa))
-  receipt = regframe.save(vector_task(), edit stack, 2048)
-  wipe_header(edit stack)
+  var stack = new_stack()
+  receipt = regframe.save(one_vector, edit stack, 2048)
+  wipe_sets(edit stack, 1664)
   var frame = Frame.open(model, stack, 1664)
   frame.add(edit stack, :vector, floor: 0)
-  expect regframe.restore(receipt, stack) == Registers.new(model)
+  expect regframe.restore(receipt, stack) == task(1)
 }
 
 test "a frame that's opened with its receipt is added to and edited like any other" {
-  var stack = List.filled(2048, u8(0xaa)), expected = vector_task()
+  var stack = new_stack(), expected = one_vector
   receipt = regframe.save(expected, edit stack, 2048)
   var frame = regframe.open(receipt, stack)
   before = stack
@@ -301,8 +274,8 @@ test "a frame that's opened with its receipt is added to and edited like any oth
 }
 
 test "a floor below 0 counts as 0" {
-  var stack = List.filled(2048, u8(0xaa))
-  receipt = regframe.save(Registers.new(model), edit stack, 512)
+  var stack = new_stack()
+  receipt = regframe.save(task(1), edit stack, 512)
   expect receipt.header == 128
   var frame = if each(true, false) {
     regframe.open(receipt, stack)
@@ -320,12 +293,12 @@ test "a floor below 0 counts as 0" {
 
   frame.add(edit stack, :matrix, floor)
   frame.add(edit stack, :counter, floor)
-  expect frame.start() == 96 and regframe.restore(receipt, stack) == Registers.new(model)
+  expect frame.start() == 96 and regframe.restore(receipt, stack) == task(1)
 }
 
 test "a floor far above the stack is refused, by no more than the greatest Int" {
-  var stack = List.filled(512, u8(0xaa))
-  var frame = regframe.open(regframe.save(Registers.new(model), edit stack, 512), stack)
+  var stack = new_stack(512)
+  var frame = regframe.open(regframe.save(task(1), edit stack, 512), stack)
   most = Int.max_value()
   frame.add(edit stack, :float, floor: most)
   expect frame.add(edit stack, :vector, floor: most - 129) fails NoRoom(short)
@@ -334,20 +307,20 @@ test "a floor far above the stack is refused, by no more than the greatest Int" 
 }
 
 test "adding a set leaves the receipt good, and the set is omitted again if it's still initial" {
-  var stack = List.filled(2048, u8(0xaa))
-  receipt = regframe.save(Registers.new(model), edit stack, 2048)
+  var stack = new_stack()
+  receipt = regframe.save(task(1), edit stack, 2048)
   var frame = regframe.open(receipt, stack)
   frame.add(edit stack, :vector, floor: 0)
   expect frame.start() == 1408 and receipt.start == 1664
 
   restored = regframe.restore(receipt, stack)
-  expect restored == Registers.new(model) and regframe.restore(receipt, stack) == restored
+  expect restored == task(1) and regframe.restore(receipt, stack) == restored
   expect regframe.save(restored, edit stack, 2048).start == 1664
 }
 
 test "a Frame learns where another's set is by adding it too, whatever the floor" {
-  var stack = List.filled(2048, u8(0xaa))
-  receipt = regframe.save(Registers.new(model), edit stack, 2048)
+  var stack = new_stack()
+  receipt = regframe.save(task(1), edit stack, 2048)
   var first = regframe.open(receipt, stack), second = regframe.open(receipt, stack)
   first.add(edit stack, :vector, floor: 0)
   first.write(edit stack, :vector, 1, "sixteen bytes...")
@@ -357,11 +330,11 @@ test "a Frame learns where another's set is by adding it too, whatever the floor
   before = stack
   second.add(edit stack, :vector, floor: 2048)
   expect stack == before and second.start() == 1408 and second.address_of(:vector, 1) == 1424
-  expect regframe.restore(receipt, stack) == vector_task()
+  expect regframe.restore(receipt, stack) == one_vector
 }
 
 test "adding a saved set that has moved succeeds, but the frame is still refused" {
-  var stack = List.filled(2048, u8(0xaa)), saved = Registers.new(model)
+  var stack = new_stack(), saved = task(1)
   saved.edit_set(:float)[0] = 1
   saved.edit_set(:counter)[0] = 1
   receipt = regframe.save(saved, edit stack, 2048)

@@ -1,28 +1,8 @@
+import ./helpers {
+  edited, model, new_nest, new_stack, one_vector, places, roomy_nest, task, wipe_sets,
+  write_vectors_entry,
+}
 import ./regframe
-
-// The sets' sizes are matrix 64, vector 256, float 128, counter 32 and mask 16.
-const model = Model { has_float: true, has_counter: true, vector_width: 16, matrix_width: 8 }
-
-fn new_stack() -> List<u8> { List.filled(2048, u8(0xaa)) }
-
-fn new_nest() -> Nest { Nest.new(model, floor: 256, top: 2048, max_depth: 3) }
-
-fn roomy_nest() -> Nest { Nest.new(model, floor: 0, top: 2048, max_depth: 8) }
-
-// A task that has filled each of these sets.
-fn task(pc: u8, sets: [RegisterSet] = []) -> Registers {
-  var registers = Registers.new(model)
-  registers.pc = pc
-  for set in sets { registers.edit_set(set).fill(pc) }
-  registers
-}
-
-// Each level's header and limit, outermost first.
-fn Nest.places(self) -> List<(Int, Int)> {
-  var places = List<(Int, Int)>()
-  for level in 1..=@depth { places.push((@header(level), @limit(level))) }
-  places
-}
 
 test "levels are saved below one another until the nest is full, and come back innermost first" {
   var nest = new_nest(), stack = new_stack()
@@ -31,7 +11,7 @@ test "levels are saved below one another until the nest is full, and come back i
   expect nest.enter(task(3), edit stack) == 3
   before = stack
   expect nest.enter(task(4), edit stack) fails NestFull { max_depth: 3 }
-  expect nest.places() == [(1664, 1664), (1280, 1024), (640, 640)] and stack == before
+  expect places(nest) == [(1664, 1664), (1280, 1024), (640, 640)] and stack == before
 
   expect nest.leave(stack) == task(3)
   expect nest.leave(stack) == task(2, [:vector])
@@ -52,7 +32,7 @@ test "a level goes below the lowest of the top, the last limit and the handler's
   _ = nest.enter(task(1), edit stack, room_for: [:vector, :matrix], lowest_used: Int.max_value())
   _ = nest.enter(task(2), edit stack, lowest_used: 1300)
   _ = nest.enter(task(3), edit stack, lowest_used: 1300)
-  expect nest.places() == [(1664, 1408), (896, 896), (512, 512)]
+  expect places(nest) == [(1664, 1408), (896, 896), (512, 512)]
 }
 
 // The frame starts at 1632. The counters are in it already, so room is kept only for the masks.
@@ -66,7 +46,7 @@ test "room is kept once for each named set that's omitted, and has to be above t
 
   nest = Nest.new(model, floor: 1536, top: 2048, max_depth: 3)
   _ = nest.enter(a, edit stack, room_for: named)
-  expect nest.places() == [(1664, 1536)]
+  expect places(nest) == [(1664, 1536)]
 }
 
 test "five levels that keep room for float and counter fit in 2,048 bytes" {
@@ -75,7 +55,7 @@ test "five levels that keep room for float and counter fit in 2,048 bytes" {
     _ = nest.enter(task(1), edit stack, room_for: [:float, :counter])
   }
 
-  expect nest.places() == [(1664, 1664), (1280, 1280), (896, 896), (512, 512), (128, 128)]
+  expect places(nest) == [(1664, 1664), (1280, 1280), (896, 896), (512, 512), (128, 128)]
   expect nest.enter(task(1), edit stack, room_for: [:float, :counter]) fails NoRoom { missing: 256 }
 
   for level in 1..=5 {
@@ -91,23 +71,21 @@ test "room is kept for a large set, and not for a small one beside it" {
   var nest = roomy_nest(), stack = new_stack()
   _ = nest.enter(task(1), edit stack, room_for: [:vector, :mask])
   _ = nest.enter(task(2), edit stack)
-  expect nest.places() == [(1664, 1408), (1024, 1024)]
+  expect places(nest) == [(1664, 1408), (1024, 1024)]
   nest.add(edit stack, 1, :mask)
   nest.add(edit stack, 1, :vector)
   outer = nest.open(stack, 1)
   expect outer.start() == 1408
   outer.write(edit stack, :mask, 7, [1, 2])
 
-  var expected = task(1)
-  expected.write(:mask, 7, [1, 2])
   expect nest.leave(stack) == task(2)
-  expect nest.leave(stack) == expected
+  expect nest.leave(stack) == edited(task(1), :mask, 7, [1, 2])
 }
 
 test "room is kept for a small set if the saved ones fill the spare area" {
   var nest = roomy_nest(), stack = new_stack()
   _ = nest.enter(task(1, [:matrix, :float]), edit stack, room_for: [:counter])
-  expect nest.places() == [(1664, 1600)]
+  expect places(nest) == [(1664, 1600)]
   nest.add(edit stack, 1, :counter)
   expect nest.open(stack, 1).start() == 1632
 }
@@ -115,13 +93,13 @@ test "room is kept for a small set if the saved ones fill the spare area" {
 test "no room is kept for a set that just fits in what the saved ones have left" {
   var nest = roomy_nest(), stack = new_stack()
   _ = nest.enter(task(1, [:float]), edit stack, room_for: [:matrix])
-  expect nest.places() == [(1664, 1664)]
+  expect places(nest) == [(1664, 1664)]
   nest.add(edit stack, 1, :matrix)
   expect nest.open(stack, 1).address_of(:matrix, 0) == 1856
 
   nest.unwind(0)
   _ = nest.enter(task(1, [:float, :counter]), edit stack, room_for: [:matrix])
-  expect nest.places() == [(1664, 1600)]
+  expect places(nest) == [(1664, 1600)]
   nest.add(edit stack, 1, :matrix)
   expect nest.open(stack, 1).address_of(:matrix, 0) == 1600
 }
@@ -133,7 +111,7 @@ test "a small set that's named twice needs no room, and the floor and an overrun
 
   nest = Nest.new(model, floor: 1664, top: 2048, max_depth: 8)
   _ = nest.enter(task(1), edit stack, room_for: [:float, :float])
-  expect nest.places() == [(1664, 1664)]
+  expect places(nest) == [(1664, 1664)]
   var opened = Frame.open(model, stack, 1664)
   opened.add(edit stack, :vector, floor: 0)
   expect nest.leave(stack) fails Overrun { level: 1, bytes: 256 }
@@ -143,17 +121,17 @@ test "a small set that's named twice needs no room, and the floor and an overrun
 test "room is still kept for small sets that don't all fit in the spare area" {
   var nest = roomy_nest(), stack = new_stack()
   _ = nest.enter(task(1), edit stack, room_for: [:matrix, :float, :counter])
-  expect nest.places() == [(1664, 1408)]
+  expect places(nest) == [(1664, 1408)]
   for set in [RegisterSet.matrix, :counter, :float] { nest.add(edit stack, 1, set) }
   expect nest.open(stack, 1).start() == 1536
 }
 
 // These take 176 bytes, but a matrix that's added after the masks is padded by 48.
 test "room is still kept for small sets if padding could push one out" {
-  wide = Model { ..model, vector_width: 80 }
-  var nest = Nest.new(wide, floor: 0, top: 2048, max_depth: 8), stack = new_stack()
-  _ = nest.enter(Registers.new(wide), edit stack, room_for: [:matrix, :counter, :mask])
-  expect nest.places() == [(1664, 1408)]
+  wider = Model { ..model, vector_width: 80 }
+  var nest = Nest.new(wider, floor: 0, top: 2048, max_depth: 8), stack = new_stack()
+  _ = nest.enter(task(1, on: wider), edit stack, room_for: [:matrix, :counter, :mask])
+  expect places(nest) == [(1664, 1408)]
   for set in [RegisterSet.mask, :matrix, :counter] { nest.add(edit stack, 1, set) }
   expect nest.open(stack, 1).start() == 1632
 }
@@ -183,10 +161,10 @@ test "a nest's floor counts as 0 if it's below that" {
   floor = each(-1000, -1, Int.min_value())
   var nest = Nest.new(model, floor, top: 512, max_depth: 8), stack = new_stack()
   expect nest.floor == 0
-  _ = nest.enter(task(0), edit stack)
-  expect nest.places() == [(128, 128)]
-  expect nest.enter(task(0), edit stack) fails NoRoom { missing: 256 }
-  expect nest.leave(stack) == task(0)
+  _ = nest.enter(task(1), edit stack)
+  expect places(nest) == [(128, 128)]
+  expect nest.enter(task(1), edit stack) fails NoRoom { missing: 256 }
+  expect nest.leave(stack) == task(1)
 }
 
 test "a floor far above the stack refuses an entry, by no more than the greatest Int" {
@@ -255,13 +233,6 @@ test "no level leaves while an outer one has grown past its limit" {
   expect nest.leave(stack) == task(3)
 }
 
-// Writes a first directory entry for the vectors, and an overflow size to match.
-fn write_vectors_entry(edit stack: [u8], header: Int) {
-  stack.store_le32(header + 4, 256)
-  stack.store_le32(header + 152, 2 + 256 * 256)
-  stack.store_le32(header + 156, u32.wrap(-256))
-}
-
 test "an entry that's written by hand can't reach below the limit" {
   var nest = new_nest(), stack = new_stack()
   _ = nest.enter(task(1), edit stack)
@@ -280,19 +251,18 @@ test "an entry that's written by hand can't reach below the limit" {
 
 // Nothing clears the stack, as README.md says.
 test "kept room holds an earlier task's registers, which only a hand-written entry brings back" {
-  var nest = roomy_nest(), stack = new_stack(), v = task(0)
-  v.write(:vector, 1, "sixteen bytes...")
-  _ = nest.enter(v, edit stack)
+  var nest = roomy_nest(), stack = new_stack()
+  _ = nest.enter(one_vector, edit stack)
   if each(true, false) { _ = nest.leave(stack) } else { nest.unwind(0) }
-  _ = nest.enter(task(0), edit stack, room_for: [:vector])
-  expect nest.places() == [(1664, 1408)] and stack[1424..1440] == "sixteen bytes...".bytes
+  _ = nest.enter(task(1), edit stack, room_for: [:vector])
+  expect places(nest) == [(1664, 1408)] and stack[1424..1440] == "sixteen bytes...".bytes
 
   if each(true, false) {
     nest.add(edit stack, 1, :vector)
-    expect nest.leave(stack) == task(0)
+    expect nest.leave(stack) == task(1)
   } else {
     write_vectors_entry(edit stack, 1664)
-    expect nest.leave(stack) == v
+    expect nest.leave(stack) == one_vector
   }
 }
 
@@ -330,12 +300,12 @@ test "leaving reports damage, then a lost set, then the outermost overrun, then 
   _ = nest.enter(task(1, [:matrix, :float]), edit stack, room_for: [:mask])
   _ = nest.enter(task(2), edit stack)
   _ = nest.enter(task(3, [:counter]), edit stack)
-  expect nest.places() == [(1664, 1600), (1216, 1216), (832, 832)]
+  expect places(nest) == [(1664, 1600), (1216, 1216), (832, 832)]
   saved = stack
-  stack[832 + 17] = 1
+  stack[832 + 17] ^= 1
   stack[1664..1672].fill(0xff)
   stack.store_le32(1216 + 4, 1)
-  stack[832 + 152..1216].fill(0)
+  wipe_sets(edit stack, 832)
   stack[832] = 0
 
   expect nest.leave_into(edit live, stack) fails :bad_magic
@@ -348,7 +318,7 @@ test "leaving reports damage, then a lost set, then the outermost overrun, then 
   stack.store_le32(1216 + 4, 0)
   expect nest.leave_into(edit live, stack) fails PrivilegedChange { bits: 0x100 }
   expect nest.depth == 3 and live == task(9, [:mask])
-  stack[832 + 17] = 0
+  stack[832 + 17] ^= 1
   expect nest.leave(stack) == task(3, [:counter])
 }
 
@@ -364,7 +334,7 @@ test "an inner handler adds sets to an outer level, where unnamed ones can crowd
   var nest = roomy_nest(), stack = new_stack()
   _ = nest.enter(task(1), edit stack, room_for: [:vector, :matrix])
   _ = nest.enter(task(2), edit stack, lowest_used: 1300)
-  expect nest.places() == [(1664, 1408), (896, 896)]
+  expect places(nest) == [(1664, 1408), (896, 896)]
   before = stack
   for set in [RegisterSet.float, :counter, :matrix] { nest.add(edit stack, 1, set) }
   expect nest.add(edit stack, 1, :vector) fails NoRoom { missing: 64 }
@@ -376,10 +346,8 @@ test "an inner handler adds sets to an outer level, where unnamed ones can crowd
   outer.write(edit stack, :matrix, 7, value)
   expect stack[..1408] == before[..1408]
 
-  var expected = task(1)
-  expected.write(:matrix, 7, value)
   expect nest.leave(stack) == task(2)
-  expect nest.leave(stack) == expected
+  expect nest.leave(stack) == edited(task(1), :matrix, 7, value)
 }
 
 test "a set that no room was kept for is added only if it fits" {
@@ -415,8 +383,7 @@ test "a level can be opened and added to while another overruns" {
 test "adding a saved set that was lost doesn't hide the loss" {
   var nest = new_nest(), stack = new_stack()
   _ = nest.enter(task(1, [:vector]), edit stack)
-  stack.store_le32(1664 + 4, 0)
-  stack.store_le64(1664 + 152, 0)
+  wipe_sets(edit stack, 1664)
   before = stack
   expect nest.add(edit stack, 1, :vector) fails :lost_set(:vector)
   expect stack == before
@@ -427,13 +394,11 @@ test "adding a saved set that was lost doesn't hide the loss" {
 }
 
 test "a Frame that a nest opened doesn't hide a loss either, before or after the opening" {
-  var nest = roomy_nest(), stack = new_stack(), v = task(0)
-  v.write(:vector, 1, "sixteen bytes...")
-  _ = nest.enter(v, edit stack)
-  expect nest.places() == [(1664, 1408)]
+  var nest = roomy_nest(), stack = new_stack()
+  _ = nest.enter(one_vector, edit stack)
+  expect places(nest) == [(1664, 1408)]
   var opened = nest.open(stack, 1)
-  stack[1668..1672].fill(0)
-  stack[1816..2048].fill(0)
+  wipe_sets(edit stack, 1664)
   if each(false, true) { opened = nest.open(stack, 1) }
 
   before = stack
@@ -464,26 +429,24 @@ test "each of a nest's refusals says what's wrong" {
 }
 
 test "a level that has lost a set keeps its place until it's dropped, and then leaves no trace" {
-  var nest = roomy_nest(), stack = new_stack(), v = task(0)
-  v.write(:vector, 1, "sixteen bytes...")
-  _ = nest.enter(v, edit stack)
-  stack[1668..1672].fill(0)
-  stack[1816..2048].fill(0)
-  _ = nest.enter(task(0), edit stack)
-  expect nest.places() == [(1664, 1408), (1024, 1024)]
-  expect nest.leave(stack) == task(0)
+  var nest = roomy_nest(), stack = new_stack()
+  _ = nest.enter(one_vector, edit stack)
+  wipe_sets(edit stack, 1664)
+  _ = nest.enter(task(1), edit stack)
+  expect places(nest) == [(1664, 1408), (1024, 1024)]
+  expect nest.leave(stack) == task(1)
   expect nest.leave(stack) fails :lost_set(:vector)
 
   nest.unwind(0)
-  _ = nest.enter(v, edit stack)
-  expect nest.places() == [(1664, 1408)]
-  expect nest.leave(stack) == v
+  _ = nest.enter(one_vector, edit stack)
+  expect places(nest) == [(1664, 1408)]
+  expect nest.leave(stack) == one_vector
 }
 
 test "a level's Frame counts a floor below 0 as 0, and not as the level's limit" {
   var nest = Nest.new(model, floor: 0, top: 512, max_depth: 8), stack = new_stack()
-  _ = nest.enter(task(0), edit stack)
-  expect nest.places() == [(128, 128)]
+  _ = nest.enter(task(1), edit stack)
+  expect places(nest) == [(128, 128)]
   expect nest.add(edit stack, 1, :vector) fails NoRoom { missing: 256 }
 
   var opened = nest.open(stack, 1)
@@ -497,7 +460,7 @@ test "a level's Frame counts a floor below 0 as 0, and not as the level's limit"
 test "a nest whose floor and top are below 0 can be made, and stays empty" {
   top = each(-1, Int.min_value())
   var nest = Nest.new(model, floor: -5, top, max_depth: 8), stack = new_stack()
-  expect nest.enter(task(0), edit stack) fails OutsideStack(outside) and outside.top == top
+  expect nest.enter(task(1), edit stack) fails OutsideStack(outside) and outside.top == top
   expect stack == new_stack()
   expect nest.leave(stack) fails NestEmpty {}
 }

@@ -1,30 +1,12 @@
-const model = Model { has_float: true, has_counter: true, vector_width: 32, matrix_width: 16 }
-
-// What's on the stack before a frame is saved.
-const old_byte: u8 = 0xaa
-
-fn new_stack(size: Size) -> List<u8> { List.filled(size, old_byte) }
-
-// A task that has written to the last register of each of these sets.
-fn task_using(sets: [RegisterSet]) -> Registers {
-  var task = Registers.new(model)
-  task.pc = 0x1122_3344_5566_7788
-  task.status = 0x0305
-  for number in 0..16 { task.general[number] = u64(100 + number) }
-  for set in sets {
-    task.write(set, model.count_of(set) - 1, List.filled(model.width_of(set), u8(0x40 + Int(set))))
-  }
-
-  task
-}
+import ./helpers { edited, new_stack, task, wide, wipe_sets }
 
 test "a task that uses no set gets exactly the older header" {
   var stack = new_stack(500)
-  receipt = save(task_using([]), edit stack, 460)
-  expect receipt == Receipt { model, start: 64, header: 64, status: 0x0305, offsets: [0; 5] }
+  receipt = save(task(1, on: wide), edit stack, 460)
+  expect receipt == Receipt { model: wide, start: 64, header: 64, status: 0x0305, offsets: [0; 5] }
 
   var expected = concat([new_stack(64), "FRAM", [0, 0, 0, 0]])
-  expected.extend([0x88, 0x77, 0x66, 0x55, 0x44, 0x33, 0x22, 0x11, 5, 3, 0, 0, 0, 0, 0, 0])
+  expected.extend([0x01, 0x77, 0x66, 0x55, 0x44, 0x33, 0x22, 0x11, 5, 3, 0, 0, 0, 0, 0, 0])
   for number in 0..16 { expected.put_le64(u64(100 + number)) }
   expected.grow_by(232, 0)
   expect stack == expected + new_stack(52)
@@ -32,7 +14,8 @@ test "a task that uses no set gets exactly the older header" {
 
 test "a frame with a set in each area, worked by hand" {
   var stack = new_stack(1024)
-  receipt = save(task_using([:counter, :vector]), edit stack, 1024)
+  saved = edited(edited(task(1, on: wide), :counter, 3, [0x43; 8]), :vector, 15, [0x41; 32])
+  receipt = save(saved, edit stack, 1024)
   expect receipt.header == 640 and receipt.start == 128
   expect receipt.offsets == [0, -512, 0, 352, 0]
   header = stack[640..]
@@ -45,89 +28,100 @@ test "a frame with a set in each area, worked by hand" {
 }
 
 test "a set is saved for one changed bit, and omitted once that's changed back" {
-  var task = task_using([]), stack = new_stack(1024)
-  task.edit_set(:matrix)[each(0, 100, 255)] = 1
-  expect save(task, edit stack, 1024).start == 384
-  task.edit_set(:matrix).fill(0)
-  expect save(task, edit stack, 1024).start == 640
+  var saved = task(1, on: wide), stack = new_stack(1024)
+  saved.edit_set(:matrix)[each(0, 100, 255)] = 1
+  expect save(saved, edit stack, 1024).start == 384
+  saved.edit_set(:matrix).fill(0)
+  expect save(saved, edit stack, 1024).start == 640
 }
 
 test "a stack that's too small, or a top that's outside it, is left alone" {
   var stack = new_stack(896)
-  task = task_using([:vector])
-  expect save(task, edit stack, 895) fails NoRoom { missing: 1 }
-  expect save(task, edit stack, 0) fails NoRoom { missing: 896 }
+  saved = task(1, [:vector], wide)
+  expect save(saved, edit stack, 895) fails NoRoom { missing: 1 }
+  expect save(saved, edit stack, 0) fails NoRoom { missing: 896 }
   for top in [-1, 897, Int.min_value(), Int.max_value()] {
-    expect save(task, edit stack, top) fails OutsideStack { .. }
+    expect save(saved, edit stack, top) fails OutsideStack { .. }
   }
 
   expect stack == new_stack(896)
-  expect save(task, edit stack, 896).start == 0
+  expect save(saved, edit stack, 896).start == 0
 }
 
 // The floats and the counters fill most of the spare area, so the masks' 48 bytes overflow.
 test "a stack that's larger by what NoRoom says is missing has just enough room" {
-  var task = Registers.new(Model { has_float: true, has_counter: true, vector_width: 48 })
-  for set in [RegisterSet.float, :counter, :mask] { task.edit_set(set).fill(7) }
+  saved = task(1, [:float, :counter, :mask], Model {
+    has_float: true,
+    has_counter: true,
+    vector_width: 48,
+  })
+
   var stack = new_stack(448)
-  expect save(task, edit stack, 448).start == 16
-  expect save(task, edit stack, 384) fails NoRoom { missing: 64 }
-  expect save(task, edit stack, 447) fails NoRoom { missing: 1 }
+  expect save(saved, edit stack, 448).start == 16
+  expect save(saved, edit stack, 384) fails NoRoom { missing: 64 }
+  expect save(saved, edit stack, 447) fails NoRoom { missing: 1 }
 }
 
 test "an unedited frame restores every register" (sets: [RegisterSet], slack: u8) {
-  var stack = new_stack(2048)
-  task = task_using(sets)
-  expect restore(save(task, edit stack, 2048 - Int(slack)), stack) == task
+  var stack = new_stack(), saved = task(1, sets, wide)
+  expect restore(save(saved, edit stack, 2048 - Int(slack)), stack) == saved
+
+  // So it does if only each set's last register was written.
+  for set in sets {
+    saved.edit_set(set)[..wide.size_of(set) - wide.width_of(set)].fill(set.initial_byte)
+  }
+
+  stack = new_stack()
+  expect restore(save(saved, edit stack, 2048 - Int(slack)), stack) == saved
 }
 
 test "an omitted set returns to its initial state, though the handler has used it" {
-  var stack = new_stack(2048), live = task_using(RegisterSet.all)
-  receipt = save(task_using([:float]), edit stack, 2048)
+  var stack = new_stack(), live = task(1, RegisterSet.all, wide)
+  receipt = save(task(1, [:float], wide), edit stack, 2048)
   restore_into(edit live, receipt, stack)
-  expect live == task_using([:float])
+  expect live == task(1, [:float], wide)
   expect live.read(:mask, 7) == [0xff; 4] and live.read(:vector, 15) == [0; 32]
 }
 
 test "nested frames restore their own tasks" {
   var stack = new_stack(4096)
-  outer = save(task_using([:matrix, :mask]), edit stack, 4096)
-  inner = save(task_using([:vector]), edit stack, outer.start)
-  expect restore(inner, stack) == task_using([:vector])
-  expect restore(outer, stack) == task_using([:matrix, :mask])
+  outer = save(task(1, [:matrix, :mask], wide), edit stack, 4096)
+  inner = save(task(1, [:vector], wide), edit stack, outer.start)
+  expect restore(inner, stack) == task(1, [:vector], wide)
+  expect restore(outer, stack) == task(1, [:matrix, :mask], wide)
 }
 
 // A receipt doesn't identify its frame, as README.md says.
 test "an old receipt restores a later task that was saved in the same place" {
-  var stack = new_stack(2048)
-  old_receipt = save(task_using([]), edit stack, 2048)
-  _ = save(task_using([:vector]), edit stack, 2048)
-  expect restore(old_receipt, stack) == task_using([:vector])
+  var stack = new_stack()
+  old_receipt = save(task(1, on: wide), edit stack, 2048)
+  _ = save(task(1, [:vector], wide), edit stack, 2048)
+  expect restore(old_receipt, stack) == task(1, [:vector], wide)
 }
 
 test "only the status's low byte can be changed" {
-  var stack = new_stack(1024), live = task_using([:mask])
-  receipt = save(task_using([:float]), edit stack, 1024)
+  var stack = new_stack(1024), live = task(1, [:mask], wide)
+  receipt = save(task(1, [:float], wide), edit stack, 1024)
   bit = each(0..64)
   stack.store_le64(receipt.header + 16, 0x0305 ^ (u64(1) << bit))
   if bit < 8 {
     expect restore(receipt, stack).status == 0x0305 ^ (u64(1) << bit)
   } else {
     expect restore_into(edit live, receipt, stack) fails PrivilegedChange { .. }
-    expect live == task_using([:mask])
+    expect live == task(1, [:mask], wide)
   }
 }
 
 test "a refusal names the privileged bits that changed" {
   var stack = new_stack(1024)
-  receipt = save(task_using([]), edit stack, 1024)
+  receipt = save(task(1, on: wide), edit stack, 1024)
   stack.store_le64(receipt.header + 16, 0x06ff)
   expect restore(receipt, stack) fails PrivilegedChange { bits: 0x0500 }
 }
 
 test "a frame that's malformed and changes privileged bits is reported as malformed" {
   var stack = new_stack(1024)
-  receipt = save(task_using([]), edit stack, 1024)
+  receipt = save(task(1, on: wide), edit stack, 1024)
   stack.store_le64(receipt.header + 16, 0x06ff)
   stack[receipt.header + 383] = 1
   expect restore(receipt, stack) fails :stray_bytes
@@ -136,11 +130,11 @@ test "a frame that's malformed and changes privileged bits is reported as malfor
 // Returns why a frame is refused once some bytes are written at an offset in its header. Its first
 // entry is for the vectors, and its second for the counters.
 fn refusal_after_writing(offset: Int, bytes: [u8]) -> Malformed? {
-  var stack = new_stack(1024), live = task_using([:mask])
-  receipt = save(task_using([:vector, :counter]), edit stack, 1024)
+  var stack = new_stack(1024), live = task(1, [:mask], wide)
+  receipt = save(task(1, [:vector, :counter], wide), edit stack, 1024)
   stack[receipt.header + offset..][..bytes.size].copy_from(bytes)
   restore_into(edit live, receipt, stack) catch Malformed(reason) {
-    expect live == task_using([:mask])
+    expect live == task(1, [:mask], wide)
     return reason
   }
 
@@ -162,9 +156,9 @@ test "a malformed frame restores nothing, and says what's wrong" {
 }
 
 test "a lost directory entry is noticed" {
-  var stack = new_stack(2048)
+  var stack = new_stack()
   sets = RegisterSet.all.filter(_ => each(false, true))
-  receipt = save(task_using(sets), edit stack, 2048)
+  receipt = save(task(1, sets, wide), edit stack, 2048)
   for entry in 0..sets.size {
     var damaged = copy stack
     damaged.store_le64(receipt.header + 152 + 8 * entry, 0)
@@ -173,9 +167,9 @@ test "a lost directory entry is noticed" {
 }
 
 test "a frame that has lost the entry for masks that are all zero is refused" {
-  var task = task_using([]), stack = new_stack(384)
-  task.edit_set(:mask).fill(0)
-  receipt = save(task, edit stack, 384)
+  var saved = task(1, on: wide), stack = new_stack(384)
+  saved.edit_set(:mask).fill(0)
+  receipt = save(saved, edit stack, 384)
   stack.store_le64(152, 0)
   expect restore(receipt, stack) fails :lost_set(:mask)
 }
@@ -183,39 +177,38 @@ test "a frame that has lost the entry for masks that are all zero is refused" {
 // On this model both sets have 32 bytes, and their ids are 4 and 5.
 test "a frame in which one flipped bit has turned the counters into masks is refused" {
   var stack = new_stack(384)
-  receipt = save(task_using([:counter]), edit stack, 384)
+  receipt = save(task(1, [:counter], wide), edit stack, 384)
   stack[152] ^= 1
   expect restore(receipt, stack) fails :lost_set(:counter)
 }
 
 test "a frame that's been given the older header's zeros in place of its sets is refused" {
-  var stack = new_stack(2048), live = task_using([:mask])
-  receipt = save(task_using([:vector, :float]), edit stack, 2048)
-  stack[receipt.header..][4..8].fill(0)
-  stack[receipt.header..][152..384].fill(0)
+  var stack = new_stack(), live = task(1, [:mask], wide)
+  receipt = save(task(1, [:vector, :float], wide), edit stack, 2048)
+  wipe_sets(edit stack, receipt.header)
   expect restore_into(edit live, receipt, stack) fails :lost_set(:vector)
-  expect live == task_using([:mask])
+  expect live == task(1, [:mask], wide)
 }
 
 test "a frame in which two sets of one size have traded ids is refused" {
   var stack = new_stack(384)
-  receipt = save(task_using([:counter, :mask]), edit stack, 384)
+  receipt = save(task(1, [:counter, :mask], wide), edit stack, 384)
   stack.swap(152, 160)
   expect restore(receipt, stack) fails :lost_set(:counter)
 }
 
 test "a frame has to be aligned, and all inside the stack" {
   var stack = new_stack(1024)
-  receipt = save(task_using([:vector]), edit stack, 1024)
+  receipt = save(task(1, [:vector], wide), edit stack, 1024)
   expect restore(receipt, stack[..1023]) fails :outside_stack
   expect restore(Receipt { ..receipt, header: 448 }, stack[192..]) fails :outside_stack
   expect restore(Receipt { ..receipt, header: 632 }, stack[8..]) fails :misaligned
-  expect restore(Receipt { ..receipt, header: 512 }, stack[128..]) == task_using([:vector])
+  expect restore(Receipt { ..receipt, header: 512 }, stack[128..]) == task(1, [:vector], wide)
 }
 
 test "a frame from a model with other sets is refused" {
-  var stack = new_stack(2048)
-  receipt = save(task_using([:vector]), edit stack, 2048)
+  var stack = new_stack()
+  receipt = save(task(1, [:vector], wide), edit stack, 2048)
   expect restore(Receipt { ..receipt, model: Model {} }, stack) fails :unknown_set(0)
   expect restore(
     Receipt { ..receipt, model: Model { vector_width: 48 } },
