@@ -1,4 +1,6 @@
-import ./helpers { edited, model, new_stack, one_vector, task, wipe_sets, write_vectors_entry }
+// A handler's access to a frame. Lost sets are in lost_sets.tests, and extreme floors in
+// floors.tests.
+import ./helpers { edited, model, new_stack, one_vector, task, write_vectors_entry }
 import ./regframe { Receipt }
 
 const interrupted = task(1, [:vector, :counter])
@@ -8,6 +10,19 @@ fn interrupt() -> (List<u8>, Receipt) {
   var stack = new_stack(1024)
   receipt = regframe.save(interrupted, edit stack, 1024)
   (stack, receipt)
+}
+
+// Opening, reading and writing.
+
+test "there's no frame at any other address" {
+  (stack, receipt) = interrupt()
+  for header in [Int.min_value(), -64, 641, 704, Int.max_value()] {
+    expect Frame.open(model, stack, header) fails :outside_stack
+  }
+
+  for header in 0..receipt.header {
+    expect Frame.open(model, stack, header) fails :misaligned | :bad_magic
+  }
 }
 
 test "a handler reads registers where they lie, and an omitted set's as initial" {
@@ -47,16 +62,7 @@ test "an omitted set can't be written" {
   expect stack == interrupt().0
 }
 
-test "there's no frame at any other address" {
-  (stack, receipt) = interrupt()
-  for header in [Int.min_value(), -64, 641, 704, Int.max_value()] {
-    expect Frame.open(model, stack, header) fails :outside_stack
-  }
-
-  for header in 0..receipt.header {
-    expect Frame.open(model, stack, header) fails :misaligned | :bad_magic
-  }
-}
+// Adding a set.
 
 test "a small set is added inside the header, with no room below the frame" {
   var (stack, receipt) = interrupt()
@@ -98,66 +104,31 @@ test "adding a set that's there keeps its values" {
   expect stack == interrupt().0
 }
 
-test "two handlers that opened the same frame keep each other's sets" {
-  var (stack, receipt) = interrupt()
-  var first = Frame.open(model, stack, receipt.header)
-  var second = Frame.open(model, stack, receipt.header)
-  first.add(edit stack, :mask, floor: 0)
-  first.write(edit stack, :mask, 0, [1, 2])
-  second.add(edit stack, each(:float, :mask), floor: 0)
-  expect second.read(stack, :mask, 0) == [1, 2]
-  expect regframe.restore(receipt, stack).read(:mask, 0) == [1, 2]
-}
-
-test "a nested frame has to go below an added set, which an earlier start doesn't allow for" {
-  var stack = new_stack()
-  receipt = regframe.save(interrupted, edit stack, 2048)
-  var frame = Frame.open(model, stack, receipt.header)
-  earlier = Frame.open(model, stack, receipt.header)
-  frame.add(edit stack, :float, floor: 0)
-  frame.add(edit stack, :matrix, floor: 0)
-  expect earlier.start() == receipt.start and not earlier.has(:matrix)
-
-  nested = edited(task(2), :counter, 3, "counter3")
-  _ = regframe.save(nested, edit stack, top: Frame.open(model, stack, receipt.header).start())
-  expect regframe.restore(receipt, stack) == interrupted
-
-  // This one overwrites the matrix, and that can't be told from an edit, as README.md says.
-  _ = regframe.save(nested, edit stack, top: earlier.start())
-  expect regframe.restore(receipt, stack).read(:matrix, 7) == "counter3".bytes
-}
-
-test "nothing is added to a frame that was damaged after it was opened" {
-  var (stack, receipt) = interrupt()
-  var frame = Frame.open(model, stack, receipt.header)
-  stack[receipt.header] = 0
+test "a frame that's opened with its receipt is added to and edited like any other" {
+  var stack = new_stack(), expected = one_vector
+  receipt = regframe.save(expected, edit stack, 2048)
+  var frame = regframe.open(receipt, stack)
   before = stack
-  expect frame.add(edit stack, :mask, floor: 0) fails :bad_magic
+  frame.add(edit stack, :vector, floor: 0)
   expect stack == before
-}
 
-// The receipt knows only the sets that were saved, so these can't be noticed, as NOTES.md says.
-test "damage to an added set's entry is restored if it leaves a well-formed frame" {
-  twins = Model { has_counter: true, vector_width: 32 }  // Both small sets have 32 bytes.
-  var stack = new_stack(384), expected = task(1, on: twins)
-  receipt = regframe.save(expected, edit stack, 384)
-  var frame = Frame.open(twins, stack, 0)
-  frame.add(edit stack, :counter, floor: 0)
-
-  // The counters become masks that are all zero, and then their entry is lost.
-  stack[152] ^= 1
-  expected.edit_set(:mask).fill(0)
+  frame.add(edit stack, :matrix, floor: 0)
+  expect frame.address_of(:matrix, 0) == 1984
+  frame.write(edit stack, :matrix, 7, [1, 2, 3, 4, 5, 6, 7, 8])
+  expected.write(:matrix, 7, [1, 2, 3, 4, 5, 6, 7, 8])
   expect regframe.restore(receipt, stack) == expected
-  stack.store_le64(152, 0)
-  expect regframe.restore(receipt, stack) == task(1, on: twins)
 }
 
-// Restoring has no floor, as README.md says.
-test "an entry that's written by hand takes its set from whatever lies below the frame" {
-  var stack = new_stack(1024)
-  receipt = regframe.save(task(1), edit stack, 1024)
-  write_vectors_entry(edit stack, receipt.header)
-  expect regframe.restore(receipt, stack).read(:vector, 0) == [0xaa; 16]
+test "adding a set leaves the receipt good, and the set is omitted again if it's still initial" {
+  var stack = new_stack()
+  receipt = regframe.save(task(1), edit stack, 2048)
+  var frame = regframe.open(receipt, stack)
+  frame.add(edit stack, :vector, floor: 0)
+  expect frame.start() == 1408 and receipt.start == 1664
+
+  restored = regframe.restore(receipt, stack)
+  expect restored == task(1) and regframe.restore(receipt, stack) == restored
+  expect regframe.save(restored, edit stack, 2048).start == 1664
 }
 
 test "max_frame_size has room for sets added in any order" (
@@ -173,6 +144,19 @@ test "max_frame_size has room for sets added in any order" (
   }
 
   expect regframe.restore(receipt, stack) == task(1, on: any_model)
+}
+
+// Several Frames on one frame.
+
+test "two handlers that opened the same frame keep each other's sets" {
+  var (stack, receipt) = interrupt()
+  var first = Frame.open(model, stack, receipt.header)
+  var second = Frame.open(model, stack, receipt.header)
+  first.add(edit stack, :mask, floor: 0)
+  first.write(edit stack, :mask, 0, [1, 2])
+  second.add(edit stack, each(:float, :mask), floor: 0)
+  expect second.read(stack, :mask, 0) == [1, 2]
+  expect regframe.restore(receipt, stack).read(:mask, 0) == [1, 2]
 }
 
 test "a handler reads a set that was added through another Frame" {
@@ -201,20 +185,6 @@ test "a handler writes to a set that was added through another Frame" {
   expect regframe.restore(receipt, stack) == edited(interrupted, :float, 15, "float 15")
 }
 
-test "a damaged entry for an added set isn't followed" {
-  var (stack, receipt) = interrupt()
-  frame = Frame.open(model, stack, receipt.header)
-
-  // The third entry says that the floats are far above or below the stack, or cover the status.
-  stack.store_le32(receipt.header + 168, 3 + 256 * 128)
-  stack.store_le32(receipt.header + 172, each(u32(0x7fff_fff0), 0x8000_0000, 16))
-  expect frame.read(stack, :float, 0) == [0; 8]
-  before = stack
-  expect frame.write(edit stack, :float, 0, "float #0") fails :misplaced_set(2)
-  expect stack == before
-  expect regframe.restore(receipt, stack) fails :misplaced_set(2)
-}
-
 test "a write through one Frame leaves alone a set that was added through another" {
   var (stack, receipt) = interrupt()
   var first = Frame.open(model, stack, receipt.header)
@@ -229,93 +199,6 @@ test "a write through one Frame leaves alone a set that was added through anothe
   expected.write(:counter, 0, "counter0")
   expected.general[15] = 5
   expect regframe.restore(receipt, stack) == expected
-}
-
-test "a frame that's opened with its receipt refuses a lost set, even where there's no room" {
-  var stack = new_stack()
-  receipt = regframe.save(one_vector, edit stack, 2048)
-  var frame = regframe.open(receipt, stack)
-  wipe_sets(edit stack, 1664)
-  if each(false, true) { frame = regframe.open(receipt, stack) }
-
-  before = stack
-  expect frame.add(edit stack, :vector, floor: each(0, 1664)) fails :lost_set(:vector)
-  expect stack == before
-  expect regframe.restore(receipt, stack) fails :lost_set(:vector)
-
-  // Other damage comes first.
-  stack[2047] = 1
-  expect frame.add(edit stack, :vector, floor: 0) fails :stray_bytes
-  expect regframe.open(receipt, stack) fails :stray_bytes
-}
-
-test "a frame that's opened by its address alone adds a lost set back, as README.md says" {
-  var stack = new_stack()
-  receipt = regframe.save(one_vector, edit stack, 2048)
-  wipe_sets(edit stack, 1664)
-  var frame = Frame.open(model, stack, 1664)
-  frame.add(edit stack, :vector, floor: 0)
-  expect regframe.restore(receipt, stack) == task(1)
-}
-
-test "a frame that's opened with its receipt is added to and edited like any other" {
-  var stack = new_stack(), expected = one_vector
-  receipt = regframe.save(expected, edit stack, 2048)
-  var frame = regframe.open(receipt, stack)
-  before = stack
-  frame.add(edit stack, :vector, floor: 0)
-  expect stack == before
-
-  frame.add(edit stack, :matrix, floor: 0)
-  expect frame.address_of(:matrix, 0) == 1984
-  frame.write(edit stack, :matrix, 7, [1, 2, 3, 4, 5, 6, 7, 8])
-  expected.write(:matrix, 7, [1, 2, 3, 4, 5, 6, 7, 8])
-  expect regframe.restore(receipt, stack) == expected
-}
-
-test "a floor below 0 counts as 0" {
-  var stack = new_stack()
-  receipt = regframe.save(task(1), edit stack, 512)
-  expect receipt.header == 128
-  var frame = if each(true, false) {
-    regframe.open(receipt, stack)
-  } else {
-    Frame.open(model, stack, 128)
-  }
-
-  floor = each(-128, -1, Int.min_value())
-  frame.add(edit stack, :float, floor)
-  expect frame.address_of(:float, 0) == 384
-
-  before = stack
-  expect frame.add(edit stack, :vector, floor) fails NoRoom { missing: 128 }
-  expect stack == before
-
-  frame.add(edit stack, :matrix, floor)
-  frame.add(edit stack, :counter, floor)
-  expect frame.start() == 96 and regframe.restore(receipt, stack) == task(1)
-}
-
-test "a floor far above the stack is refused, by no more than the greatest Int" {
-  var stack = new_stack(512)
-  var frame = regframe.open(regframe.save(task(1), edit stack, 512), stack)
-  most = Int.max_value()
-  frame.add(edit stack, :float, floor: most)
-  expect frame.add(edit stack, :vector, floor: most - 129) fails NoRoom(short)
-    and short.missing == most - 1
-  expect frame.add(edit stack, :vector, floor: most) fails NoRoom(short) and short.missing == most
-}
-
-test "adding a set leaves the receipt good, and the set is omitted again if it's still initial" {
-  var stack = new_stack()
-  receipt = regframe.save(task(1), edit stack, 2048)
-  var frame = regframe.open(receipt, stack)
-  frame.add(edit stack, :vector, floor: 0)
-  expect frame.start() == 1408 and receipt.start == 1664
-
-  restored = regframe.restore(receipt, stack)
-  expect restored == task(1) and regframe.restore(receipt, stack) == restored
-  expect regframe.save(restored, edit stack, 2048).start == 1664
 }
 
 test "a Frame learns where another's set is by adding it too, whatever the floor" {
@@ -333,20 +216,69 @@ test "a Frame learns where another's set is by adding it too, whatever the floor
   expect regframe.restore(receipt, stack) == one_vector
 }
 
-test "adding a saved set that has moved succeeds, but the frame is still refused" {
-  var stack = new_stack(), saved = task(1)
-  saved.edit_set(:float)[0] = 1
-  saved.edit_set(:counter)[0] = 1
-  receipt = regframe.save(saved, edit stack, 2048)
-  var frame = regframe.open(receipt, stack)
-  expect frame.address_of(:float, 0) == 1920 and frame.address_of(:counter, 0) == 1888
+test "a nested frame has to go below an added set, which an earlier start doesn't allow for" {
+  var stack = new_stack()
+  receipt = regframe.save(interrupted, edit stack, 2048)
+  var frame = Frame.open(model, stack, receipt.header)
+  earlier = Frame.open(model, stack, receipt.header)
+  frame.add(edit stack, :float, floor: 0)
+  frame.add(edit stack, :matrix, floor: 0)
+  expect earlier.start() == receipt.start and not earlier.has(:matrix)
 
-  saved.reset(:float)
-  _ = regframe.save(saved, edit stack, 2048)
+  nested = edited(task(2), :counter, 3, "counter3")
+  _ = regframe.save(nested, edit stack, top: Frame.open(model, stack, receipt.header).start())
+  expect regframe.restore(receipt, stack) == interrupted
+
+  // This one overwrites the matrix, and that can't be told from an edit, as README.md says.
+  _ = regframe.save(nested, edit stack, top: earlier.start())
+  expect regframe.restore(receipt, stack).read(:matrix, 7) == "counter3".bytes
+}
+
+// Damage.
+
+test "nothing is added to a frame that was damaged after it was opened" {
+  var (stack, receipt) = interrupt()
+  var frame = Frame.open(model, stack, receipt.header)
+  stack[receipt.header] = 0
   before = stack
-  frame.add(edit stack, :counter, floor: 0)
-  expect frame.address_of(:counter, 0) == 2016
-  expect frame.add(edit stack, :float, floor: 0) fails :lost_set(:float)
+  expect frame.add(edit stack, :mask, floor: 0) fails :bad_magic
   expect stack == before
-  expect regframe.restore(receipt, stack) fails :lost_set(:float)
+}
+
+test "a damaged entry for an added set isn't followed" {
+  var (stack, receipt) = interrupt()
+  frame = Frame.open(model, stack, receipt.header)
+
+  // The third entry says that the floats are far above or below the stack, or cover the status.
+  stack.store_le32(receipt.header + 168, 3 + 256 * 128)
+  stack.store_le32(receipt.header + 172, each(u32(0x7fff_fff0), 0x8000_0000, 16))
+  expect frame.read(stack, :float, 0) == [0; 8]
+  before = stack
+  expect frame.write(edit stack, :float, 0, "float #0") fails :misplaced_set(2)
+  expect stack == before
+  expect regframe.restore(receipt, stack) fails :misplaced_set(2)
+}
+
+// The receipt knows only the sets that were saved, so these can't be noticed, as NOTES.md says.
+test "damage to an added set's entry is restored if it leaves a well-formed frame" {
+  twins = Model { has_counter: true, vector_width: 32 }  // Both small sets have 32 bytes.
+  var stack = new_stack(384), expected = task(1, on: twins)
+  receipt = regframe.save(expected, edit stack, 384)
+  var frame = Frame.open(twins, stack, 0)
+  frame.add(edit stack, :counter, floor: 0)
+
+  // The counters become masks that are all zero, and then their entry is lost.
+  stack[152] ^= 1
+  expected.edit_set(:mask).fill(0)
+  expect regframe.restore(receipt, stack) == expected
+  stack.store_le64(152, 0)
+  expect regframe.restore(receipt, stack) == task(1, on: twins)
+}
+
+// Restoring has no floor, as README.md says.
+test "an entry that's written by hand takes its set from whatever lies below the frame" {
+  var stack = new_stack(1024)
+  receipt = regframe.save(task(1), edit stack, 1024)
+  write_vectors_entry(edit stack, receipt.header)
+  expect regframe.restore(receipt, stack).read(:vector, 0) == [0xaa; 16]
 }

@@ -1,4 +1,21 @@
-import ./helpers { edited, new_stack, task, wide, wipe_sets }
+// Saving and restoring. Lost sets are in lost_sets.tests.
+import ./helpers { edited, new_stack, task, wide }
+
+// Returns why a frame is refused once some bytes are written at an offset in its header. Its first
+// entry is for the vectors, and its second for the counters.
+fn refusal_after_writing(offset: Int, bytes: [u8]) -> Malformed? {
+  var stack = new_stack(1024), live = task(1, [:mask], wide)
+  receipt = save(task(1, [:vector, :counter], wide), edit stack, 1024)
+  stack[receipt.header + offset..][..bytes.size].copy_from(bytes)
+  restore_into(edit live, receipt, stack) catch Malformed(reason) {
+    expect live == task(1, [:mask], wide)
+    return reason
+  }
+
+  none
+}
+
+// Saving.
 
 test "a task that uses no set gets exactly the older header" {
   var stack = new_stack(500)
@@ -62,6 +79,14 @@ test "a stack that's larger by what NoRoom says is missing has just enough room"
   expect save(saved, edit stack, 447) fails NoRoom { missing: 1 }
 }
 
+test max_frame_size {
+  Model {}                                      => 447
+  Model { has_counter: true, vector_width: 16 } => 831
+  Model { has_float: true, has_counter: true, vector_width: 256, matrix_width: 256 } => 70_527
+}
+
+// Restoring.
+
 test "an unedited frame restores every register" (sets: [RegisterSet], slack: u8) {
   var stack = new_stack(), saved = task(1, sets, wide)
   expect restore(save(saved, edit stack, 2048 - Int(slack)), stack) == saved
@@ -99,6 +124,8 @@ test "an old receipt restores a later task that was saved in the same place" {
   expect restore(old_receipt, stack) == task(1, [:vector], wide)
 }
 
+// Privileged bits.
+
 test "only the status's low byte can be changed" {
   var stack = new_stack(1024), live = task(1, [:mask], wide)
   receipt = save(task(1, [:float], wide), edit stack, 1024)
@@ -127,19 +154,7 @@ test "a frame that's malformed and changes privileged bits is reported as malfor
   expect restore(receipt, stack) fails :stray_bytes
 }
 
-// Returns why a frame is refused once some bytes are written at an offset in its header. Its first
-// entry is for the vectors, and its second for the counters.
-fn refusal_after_writing(offset: Int, bytes: [u8]) -> Malformed? {
-  var stack = new_stack(1024), live = task(1, [:mask], wide)
-  receipt = save(task(1, [:vector, :counter], wide), edit stack, 1024)
-  stack[receipt.header + offset..][..bytes.size].copy_from(bytes)
-  restore_into(edit live, receipt, stack) catch Malformed(reason) {
-    expect live == task(1, [:mask], wide)
-    return reason
-  }
-
-  none
-}
+// Malformed frames.
 
 test "a malformed frame restores nothing, and says what's wrong" {
   expect refusal_after_writing(0, "FRAN") == :bad_magic
@@ -153,48 +168,6 @@ test "a malformed frame restores nothing, and says what's wrong" {
   expect refusal_after_writing(160, [0; 8]) == :stray_bytes        // The counters are left behind.
   expect refusal_after_writing(351, [1]) == :stray_bytes
   expect refusal_after_writing(352, [1]) is none
-}
-
-test "a lost directory entry is noticed" {
-  var stack = new_stack()
-  sets = RegisterSet.all.filter(_ => each(false, true))
-  receipt = save(task(1, sets, wide), edit stack, 2048)
-  for entry in 0..sets.size {
-    var damaged = copy stack
-    damaged.store_le64(receipt.header + 152 + 8 * entry, 0)
-    expect restore(receipt, damaged) fails Malformed(_)
-  }
-}
-
-test "a frame that has lost the entry for masks that are all zero is refused" {
-  var saved = task(1, on: wide), stack = new_stack(384)
-  saved.edit_set(:mask).fill(0)
-  receipt = save(saved, edit stack, 384)
-  stack.store_le64(152, 0)
-  expect restore(receipt, stack) fails :lost_set(:mask)
-}
-
-// On this model both sets have 32 bytes, and their ids are 4 and 5.
-test "a frame in which one flipped bit has turned the counters into masks is refused" {
-  var stack = new_stack(384)
-  receipt = save(task(1, [:counter], wide), edit stack, 384)
-  stack[152] ^= 1
-  expect restore(receipt, stack) fails :lost_set(:counter)
-}
-
-test "a frame that's been given the older header's zeros in place of its sets is refused" {
-  var stack = new_stack(), live = task(1, [:mask], wide)
-  receipt = save(task(1, [:vector, :float], wide), edit stack, 2048)
-  wipe_sets(edit stack, receipt.header)
-  expect restore_into(edit live, receipt, stack) fails :lost_set(:vector)
-  expect live == task(1, [:mask], wide)
-}
-
-test "a frame in which two sets of one size have traded ids is refused" {
-  var stack = new_stack(384)
-  receipt = save(task(1, [:counter, :mask], wide), edit stack, 384)
-  stack.swap(152, 160)
-  expect restore(receipt, stack) fails :lost_set(:counter)
 }
 
 test "a frame has to be aligned, and all inside the stack" {
@@ -216,11 +189,7 @@ test "a frame from a model with other sets is refused" {
   ) fails :misplaced_set(0)
 }
 
-test max_frame_size {
-  Model {}                                      => 447
-  Model { has_counter: true, vector_width: 16 } => 831
-  Model { has_float: true, has_counter: true, vector_width: 256, matrix_width: 256 } => 70_527
-}
+// Messages.
 
 test "each refusal says what's wrong" {
   expect "{NoRoom { missing: 64 }}" == "the stack is 64 bytes too small"
