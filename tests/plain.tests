@@ -1,5 +1,7 @@
 // Compares the package with a slow, plain version of the format, which shares no code with it.
-import regframe { Frame, Model, Nest, RegisterSet, Registers }
+import regframe {
+  Frame, Malformed, Model, Nest, NoRoom, NoSuchLevel, Overrun, RegisterSet, Registers,
+}
 
 data PlainSet { id: Int, width: Int, alignment: Int, initial: u8, bytes: List<u8> }
 
@@ -61,6 +63,35 @@ fn Plain.frame(self) -> List<(u8, Use)> {
   for byte in directory { frame.push((byte, :structure)) }
   frame.grow_to(overflow.size + 384 - spare.size, zero)
   frame + spare
+}
+
+// The frame's lowest address.
+fn Plain.start(self, header: Int) -> Int { header + 384 - @frame().size }
+
+fn Plain.with_set(self, name: RegisterSet) -> Plain {
+  Plain { ..self, order: if @order.has(name) { @order } else { @order + [name] } }
+}
+
+// Adds a set if there's room above the floor, and returns whether there was. `add` makes the
+// package's call, which has to succeed too, or else be refused by the right number of bytes.
+fn Plain.add_beside(
+  edit self,
+  name: RegisterSet,
+  header: Int,
+  floor: Int,
+  add: fn() fails NoSuchLevel | Malformed | Overrun | NoRoom,
+) -> Bool {
+  grown = @with_set(name)
+  start = grown.start(header)
+  if (0 <= start and floor <= start) or start == @start(header) {
+    add()
+    self = grown
+    return true
+  }
+
+  expect add() fails NoRoom(short)
+    and short.missing == (max(floor, 0).checked_sub(start) else Int.max_value())
+  false
 }
 
 const old_byte: u8 = 0xaa
@@ -198,9 +229,7 @@ test "two handlers that take turns agree with the plain version" (
     edit frame = frames[Int(handler)]
     match action {
       :add(name, choice) => if plain.sets.has(name) {
-        var grown = copy plain
-        grown.order.push_unique(name)
-        start = header + 384 - grown.frame().size
+        start = plain.with_set(name).start(header)
         floor = match choice {
           :bottom => 0
           :exact_fit => start
@@ -208,13 +237,7 @@ test "two handlers that take turns agree with the plain version" (
           :above_the_frame => stack.size
         }
 
-        if floor <= start or grown.frame().size == plain.frame().size {
-          frame.add(edit stack, name, floor)
-          plain = grown
-        } else {
-          expect frame.add(edit stack, name, floor) fails regframe.NoRoom(short)
-            and short.missing == floor - start
-        }
+        _ = plain.add_beside(name, header, floor, () => frame.add(edit stack, name, floor))
       }
       :poke(name, pick, byte) => if plain.order.has(name) {
         (number, value) = plain.sets[name].poke(pick, byte)
@@ -251,17 +274,7 @@ test "adding with any floor agrees with the plain version" (
   var frame = regframe.open(receipt, stack)
   for (name, floor) in adds {
     if not plain.sets.has(name) { continue }
-    var grown = copy plain
-    grown.order.push_unique(name)
-    start = receipt.header + 384 - grown.frame().size
-    if (0 <= start and floor <= start) or grown.frame().size == plain.frame().size {
-      frame.add(edit stack, name, floor)
-      plain = grown
-    } else {
-      expect frame.add(edit stack, name, floor) fails regframe.NoRoom(short)
-        and short.missing == (max(floor, 0).checked_sub(start) else Int.max_value())
-    }
-
+    _ = plain.add_beside(name, receipt.header, floor, () => frame.add(edit stack, name, floor))
     expect stack == plain.stack(stack.size, receipt.header)
   }
 }
@@ -310,7 +323,7 @@ test "frames that lose sets agree with the plain version, however they were open
       }
       :reopen(:by_address) => frames[0] = Frame.open(model, stack, header)
       :reopen(:with_receipt) => frames[1] = regframe.open(receipt, stack)
-      :reopen(:through_nest) => if header + 384 - plain.frame().size >= nest.limit(1) {
+      :reopen(:through_nest) => if plain.start(header) >= nest.limit(1) {
         frames[2] = nest.open(stack, 1)
       }
     }
@@ -375,7 +388,7 @@ data PlainLevel {
   excess: u8 = 0,
 }
 
-fn PlainLevel.start(self) -> Int { @header + 384 - @task.frame().size }
+fn PlainLevel.start(self) -> Int { @task.start(@header) }
 
 data PlainNest { floor: Int, top: Int, stack: List<u8>, levels: List<PlainLevel> = [] }
 
@@ -393,8 +406,6 @@ fn Plain.can_outgrow(self, size: Int, names: [RegisterSet]) -> Bool {
     names.has(name) and not @order.has(name) and @with_set(name).can_outgrow(size, names)
   })
 }
-
-fn Plain.with_set(self, name: RegisterSet) -> Plain { Plain { ..self, order: @order + [name] } }
 
 // The bytes from a level's limit to the end of its header. No room is kept for a set that would go
 // in the header, unless a named set could then be refused.
@@ -480,16 +491,13 @@ fn PlainNest.change(edit self, nest: Nest, edit stack: [u8], number: Int, change
 
   match change {
     :add(name) => if level.task.sets.has(name) {
-      var grown = copy level
-      grown.task.order.push_unique(name)
-      if grown.start() >= level.limit {
-        nest.add(edit stack, number, name)
-        level = grown
-      } else {
-        expect nest.add(edit stack, number, name) fails regframe.NoRoom(short)
-          and short.missing == level.limit - grown.start()
-        expect grown.task.order.any(set => not level.kept.has(set))
-      }
+      was_added = level.task.add_beside(
+        name,
+        level.header,
+        level.limit,
+        () => nest.add(edit stack, number, name),
+      )
+      expect was_added or level.task.with_set(name).order.any(set => not level.kept.has(set))
     }
     :poke(name, pick, byte) => if level.task.order.has(name) {
       (register, value) = level.task.sets[name].poke(pick, byte)
