@@ -138,7 +138,7 @@ A frame that has lost a set can still be well formed. So the receipt says where 
 - A handler reads the values that would be restored, even in a set that was added through another `Frame`. A write to a set succeeds exactly when the set is in the frame, whichever `Frame` added it.
 - A write to a set, `pc`, `status` or a general register changes that register alone, and is restored unless it changes a privileged bit. Adding a set changes no register.
 - In `Registers`, `write` changes one register, `reset` changes one set, and writing a register through `edit_set` is the same as `write`.
-- The sets' sizes, their places and what counts as well formed match the two tables above. documented.stet and older_header.stet state those in numbers of their own.
+- The sets' sizes, their places and what counts as well formed match the two tables above. laws/tables.stet and laws/older_header.stet state those in numbers of their own.
 - No bytes on the stack, and no floor, can cause a panic. `save`, `open`, `Frame.open`, `read` and `add` never allocate, in a native build.
 
 These are proved of a nest. Here a *call* is one of the nest's own, or opening a level and at once writing a register in it.

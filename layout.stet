@@ -236,14 +236,14 @@ pub proof fn arrives(part: Layout, whole: Layout) {
 
 // The most room that the first few sets can take, which is their sizes, each rounded up to 64.
 pub spec fn Layout.room_before(self, count: Int) -> Int {
-  @room_for(:matrix, count)
-    + @room_for(:vector, count)
-    + @room_for(:float, count)
-    + @room_for(:counter, count)
-    + @room_for(:mask, count)
+  @rounded_size_before(:matrix, count)
+    + @rounded_size_before(:vector, count)
+    + @rounded_size_before(:float, count)
+    + @rounded_size_before(:counter, count)
+    + @rounded_size_before(:mask, count)
 }
 
-spec fn Layout.room_for(self, set: RegisterSet, count: Int) -> Int {
+spec fn Layout.rounded_size_before(self, set: RegisterSet, count: Int) -> Int {
   if @has(set) and @slot(set).entry < count { (@model.size_of(set) + 63) / 64 * 64 } else { 0 }
 }
 

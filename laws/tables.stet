@@ -1,8 +1,8 @@
 // README.md's tables, and proofs that the code follows them. The other claims share their numbers
 // with the code, so these are written out, and mustn't be replaced by the code's constants.
-import ./format { is_zero }
-import ./layout { Layout }
-import ./processor { Model, RegisterSet }
+import ../format { is_zero }
+import ../layout { Layout }
+import ../processor { Model, RegisterSet }
 
 spec data Row { id: Int, count: Int, width: Int, alignment: Int, initial: Int }
 
