@@ -24,11 +24,10 @@ These hold of a nest as well.
 ## Other rules
 - A handler's write to a privileged bit is let into the frame, and is refused only when the frame is restored.
 - Any value of `pc` or of another register is restored. Whether the task can run there is the caller's concern.
-- A receipt can be used more than once, and its `start` isn't updated when a set is added.
-- `NoRoom` says how much higher `save`'s `top` would have to be, or how much lower `add`'s `floor`, a nest's floor or a level's limit. It stops at the greatest Int.
+- A receipt can be used more than once.
 - A handler can't remove a set, since dropping a saved one looks just like damage. To reset a set, it writes the initial values.
 - A frame or a level that has lost a saved set can still be opened, and other sets can be added to it. Opening never reports `lost_set`, and `add` reports it only for the set that it's asked to add.
 - Adding a saved set that damage has moved elsewhere in a well-formed frame succeeds, and changes nothing. Restoring still refuses the frame.
-- If the last entry is lost, and was for added masks that are all zero and lie in the spare area, they come back with all bits set. Where two sets have the same size, one flipped bit can turn an added one into the other.
+- Damage to an added set's entry can change what's restored. If the last entry is lost, and was for all-zero masks in the spare area, they come back with all bits set. Where two sets have the same size, one flipped bit can turn the added one into the other.
 - A nest whose floor is above its top, or whose greatest depth is 0, can be made, and refuses every entry.
 - Leaving is refused with `outside_stack` if the stack ends before an outer level's header does, since that level can't be checked for an overrun.

@@ -259,7 +259,7 @@ test "a damaged entry for an added set isn't followed" {
   expect regframe.restore(receipt, stack) fails :misplaced_set(2)
 }
 
-// The receipt knows only the sets that were saved, so these can't be noticed, as NOTES.md says.
+// The receipt knows only the sets that were saved, so these go unnoticed. NOTES.md lists both.
 test "damage to an added set's entry is restored if it leaves a well-formed frame" {
   twins = Model { has_counter: true, vector_width: 32 }  // Both small sets have 32 bytes.
   var stack = new_stack(384), expected = task(1, on: twins)
